@@ -1,0 +1,128 @@
+// Decides how many partitions of each topic each consumer gets. The loads come out as even as the
+// subscriptions allow, and subject to that, as few partitions as possible change hands.
+//
+// This is a minimum-cost flow. Everyone starts with what they hold, and then one partition at a
+// time is passed along a chain of consumers. Chains matter because the busiest consumer may share
+// no topic with the idlest, while a third consumer shares one with each.
+import ./ids { ConsumerId, TopicId }
+
+// One topic's partitions, and who could take them.
+pub data Supply {
+  size: Size,
+  subscribers: List<ConsumerId>,
+  held: List<Size>,  // How many each consumer has now. Only subscribers have any.
+}
+
+// Returns the quotas by topic, and then by consumer. A topic's quotas add up to its size, unless it
+// has no subscribers.
+pub fn balance(supplies: [Supply], consumer_count: Size) -> List<List<Size>> {
+  var draft = Draft {
+    quotas: supplies.map(supply => supply.held),
+    loads: List.filled_by(
+      consumer_count,
+      consumer => supplies.sum(supply => supply.held[consumer]),
+    ),
+  }
+
+  for topic, supply in supplies { draft.share_out_unheld(topic, supply) }
+  loop {
+    chains = draft.best_chains(supplies)
+    receiver = draft.best_receiver(chains) else break
+    draft.pass_along(chains, receiver)
+  }
+
+  draft.quotas
+}
+
+type Draft { quotas: List<List<Size>>, loads: List<Int> }
+
+// A way for a consumer to get one more partition. The chain's source ends up with one fewer, and
+// everyone in between swaps one for another.
+type Chain {
+  source_load: Int,
+  moves: Int = 0,  // This is negative if the chain mostly undoes earlier moves.
+  last_link: Link? = none,
+}
+
+type Link { topic: TopicId, giver: ConsumerId }
+
+fn Chain.is_better_than(self, other: Chain) -> Bool {
+  (-@source_load, @moves) < (-other.source_load, other.moves)
+}
+
+// Any subscriber would do, since chains mend the result, but the idlest leaves them least to mend.
+fn Draft.share_out_unheld(edit self, topic: TopicId, supply: Supply) {
+  for _ in supply.held.sum()..supply.size {
+    idlest = supply.subscribers.min_by(consumer => @loads[consumer]) else return
+    @quotas[topic][idlest] += 1
+    @loads[idlest] += 1
+  }
+}
+
+// Finds each consumer's best chain, by Bellman-Ford. That ends because no cycle of swaps saves a
+// move, which is true at the start, and stays true as long as only best chains are followed.
+fn Draft.best_chains(self, supplies: [Supply]) -> List<Chain> {
+  var chains = @loads.map(load => Chain { source_load: load }), has_improved = true
+  while has_improved {
+    has_improved = false
+    for topic, supply in supplies {
+      offer = @best_offer(topic, supply, chains) else continue
+      for taker in supply.subscribers {
+        is_taking_back = @quotas[topic][taker] < supply.held[taker]
+        chain = Chain { ..offer, moves: offer.moves - if is_taking_back { 1 } else { 0 } }
+        if chain.is_better_than(chains[taker]) {
+          chains[taker] = chain
+          has_improved = true
+        }
+      }
+    }
+  }
+
+  chains
+}
+
+// Returns the best chain whose last giver hands over a partition of this topic.
+fn Draft.best_offer(self, topic: TopicId, supply: Supply, chains: [Chain]) -> Chain? {
+  var best: Chain? = none
+  for giver in supply.subscribers {
+    quota = @quotas[topic][giver]
+    if quota == 0 { continue }
+    is_giving_its_own = quota <= supply.held[giver]
+    offer = Chain {
+      source_load: chains[giver].source_load,
+      moves: chains[giver].moves + if is_giving_its_own { 1 } else { 0 },
+      last_link: Link { topic, giver },
+    }
+
+    if best is some(rival) and not offer.is_better_than(rival) { continue }
+    best = offer
+  }
+
+  best
+}
+
+// Returns the consumer whose chain helps most, or none if the draft can't be improved.
+fn Draft.best_receiver(self, chains: [Chain]) -> ConsumerId? {
+  var best: ConsumerId? = none, best_gain = (0, 0)
+  for consumer, chain in chains {
+    // Across a gap of 1, the two loads just trade places, which only helps if it saves moves.
+    gain = (chain.source_load - @loads[consumer] - 1, -chain.moves)
+    if gain > best_gain {
+      best = consumer
+      best_gain = gain
+    }
+  }
+
+  best
+}
+
+fn Draft.pass_along(edit self, chains: [Chain], receiver: ConsumerId) {
+  var taker = receiver
+  while chains[taker].last_link is some(link) {
+    @quotas[link.topic][taker] += 1
+    @quotas[link.topic][link.giver] -= 1
+    @loads[taker] += 1
+    @loads[link.giver] -= 1
+    taker = link.giver
+  }
+}
