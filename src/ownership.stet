@@ -1,0 +1,50 @@
+// The coordinator's record of one partition. Only this module can change it.
+import ./ids { ConsumerId }
+import ./protocol { Epoch, Position, Progress }
+
+pub type Ownership {
+  pub readonly owner: ConsumerId? = none,
+  pub readonly epoch: Epoch = 0,
+  pub readonly saved: Position = 0,
+}
+  claim every method { @saved >= old @saved and @epoch >= old @epoch }
+  // Each new owner has a new epoch, and only gets a partition that nobody owns.
+  claim every method {
+    @owner is none or @owner == old @owner or (old @owner is none and @epoch > old @epoch)
+  }
+
+pub fn Ownership.new() -> Ownership { Ownership {} }
+
+pub fn Ownership.grant(edit self, consumer: ConsumerId) {
+  require @owner is none
+  claim @owner == consumer and @epoch == old @epoch + 1 and @saved == old @saved
+
+  @owner = consumer
+  @epoch += 1
+}
+
+pub fn Ownership.revoke(edit self) {
+  claim @owner is none and @epoch == old @epoch and @saved == old @saved
+
+  @owner = none
+}
+
+// Saves the sender's position, and frees the partition if the sender has released it. Returns false
+// for a former owner. That includes today's owner, if it speaks of an earlier time that it owned
+// it.
+pub fn Ownership.save(edit self, sender: ConsumerId, progress: Progress) -> Bool {
+  claim result == (old @owner == sender and old @epoch == progress.epoch)
+  claim if not result { self == old self }
+  claim if result {
+    @saved == max(old @saved, progress.position) and @epoch == old @epoch
+  }
+
+  claim if result {
+    if progress.is_released { @owner is none } else { @owner == sender }
+  }
+
+  if @owner != sender or @epoch != progress.epoch { return false }
+  @saved = max(@saved, progress.position)
+  if progress.is_released { @owner = none }
+  true
+}

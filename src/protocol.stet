@@ -1,0 +1,55 @@
+// The two messages that cross the network. Each states all that its sender has to say, so a lost
+// one needs no retry: the next one replaces it.
+import ./ids { ConsumerId, PartitionId }
+
+// The number of the next message to read in a partition's log.
+pub type Position = Size
+
+// Counts the times that a partition has been granted, so it tells one ownership from another.
+pub type Epoch = Size
+
+// The time since the run began.
+pub type Time = Duration
+
+pub type Interval = Duration where it > 0s
+
+pub data Timing {
+  heartbeat: Interval = 500ms,
+  timeout: Interval = 3s,  // How long a heartbeat keeps its sender in the group.
+  pace: Interval = 100ms,  // How long a message takes to read.
+}
+
+// Orders one consumer's heartbeats. Each time that its process starts, it's a new incarnation.
+pub data Stamp { incarnation: Size, sequence: Size }
+
+pub Stamp is Ordered
+
+// From a consumer to the coordinator. It joins the group, stays in it, and saves positions.
+pub data Heartbeat {
+  sender: ConsumerId,
+  stamp: Stamp,
+  sent_at: Time,
+  is_leaving: Bool = false,
+  progress: Map<PartitionId, Progress> = Map(),
+}
+
+pub data Progress {
+  epoch: Epoch,
+  position: Position,
+  is_released: Bool = false,  // The sender has stopped for good, so this position is its last.
+}
+
+// From the coordinator, in answer to a heartbeat. It lists all that the consumer owns.
+pub data Reply {
+  recipient: ConsumerId,
+  stamp: Stamp,  // This and `sent_at` are the heartbeat's.
+  sent_at: Time,
+  is_farewell: Bool = false,
+  grants: Map<PartitionId, Grant> = Map(),
+}
+
+pub data Grant {
+  epoch: Epoch,
+  saved: Position,
+  is_withdrawn: Bool = false,  // The partition has to move, so its owner should release it.
+}
