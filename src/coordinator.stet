@@ -1,0 +1,301 @@
+// The coordinator's rules. It keeps a plan of who should own each partition, and moves toward it
+// one partition at a time: the owner is asked to release it, and only then is it granted again.
+import ./assignor
+import ./events { Assignment, Event, Membership, PartitionEvent }
+import ./ids { ConsumerId, PartitionId }
+import ./ownership { Ownership }
+import ./protocol { Grant, Heartbeat, Reply, Stamp, Time, Timing }
+import ./roster { Roster }
+
+pub type Coordinator {
+  pub readonly roster: Roster,
+  pub readonly timing: Timing,
+  pub readonly partitions: List<Ownership>,
+  pub readonly plan: Assignment,
+  pub readonly next_tick: Time,
+  // By consumer. This outlasts membership, so that a delayed heartbeat can't undo a later one.
+  newest_stamps: List<Stamp?>,
+  // By consumer, and none for one that isn't a member.
+  deadlines: List<Time?>,
+}
+  claim @partitions.size == @roster.topic_of.size and @plan.owners.size == @partitions.size
+  // A partition is only ever planned for, or owned by, a consumer that subscribes to its topic.
+  claim every partition, planned in @plan.owners {
+    if planned is some(consumer) { @roster.may_read(consumer, partition) }
+  }
+  claim every partition, record in @partitions {
+    if record.owner is some(consumer) { @roster.may_read(consumer, partition) }
+  }
+
+pub fn Coordinator.new(roster: Roster, timing: Timing) -> Coordinator {
+  Coordinator {
+    roster,
+    timing,
+    partitions: List.filled(roster.topic_of.size, Ownership()),
+    plan: Assignment { members: [], owners: List.filled(roster.topic_of.size, none) },
+    next_tick: timing.heartbeat,
+    newest_stamps: List.filled(roster.subscriptions.size, none),
+    deadlines: List.filled(roster.subscriptions.size, none),
+  }
+}
+
+pub fn Coordinator.members(self) -> List<ConsumerId> {
+  var members = List<ConsumerId>()
+  for consumer, deadline in @deadlines {
+    if deadline is not none { members.push(consumer) }
+  }
+
+  members
+}
+
+// Drops the members that have been silent too long, and makes a new plan if the group has changed.
+// Planning here, and not at each heartbeat, lets members that join together share one rebalance.
+pub fn Coordinator.tick(edit self, now: Time, edit events: List<Event>) {
+  // An unchanged group keeps its plan.
+  claim if @members() == old @plan.members { @plan == old @plan }
+
+  // No position changes, and a partition is only taken from an owner whose time is up.
+  claim every partition, was in old @partitions {
+    @partitions[partition].saved == was.saved
+      and (@partitions[partition] == was
+        or (@partitions[partition].owner is none
+          and was.owner is some(owner)
+          and is_overdue(old @deadlines, owner, now)))
+  }
+
+  @next_tick = now + @timing.heartbeat
+  for consumer in 0..@deadlines.size {
+    if @deadlines[consumer] is some(deadline) and deadline <= now {
+      @deadlines[consumer] = none
+      revoke_all(edit @partitions, consumer)
+      events.push(:membership(consumer, :expired))
+    }
+  }
+
+  members = @members()
+  if members != @plan.members { @replan(members, edit events) }
+}
+
+spec fn is_overdue(deadlines: [Time?], consumer: ConsumerId, now: Time) -> Bool {
+  consumer < deadlines.size and deadlines[consumer] is some(deadline) and deadline <= now
+}
+
+fn Coordinator.replan(edit self, members: [ConsumerId], edit events: List<Event>) {
+  // A partition that was on its way to a member who has now gone may as well stay with its owner.
+  previous = List.filled_by(@partitions.size, partition => {
+    planned = @plan.owners[partition]
+    if planned is some(consumer) and members.has(consumer) {
+      planned
+    } else {
+      @partitions[partition].owner
+    }
+  })
+
+  plan = Assignment { members, owners: assignor.assign(@roster, members, previous) }
+  events.push(:assigned(plan))
+  for partition, record in @partitions {
+    if record.owner is some(owner)
+        and @plan.owners[partition] == owner
+        and plan.owners[partition] != owner {
+      events.push(:partition(PartitionEvent {
+        kind: :withdrawn,
+        partition,
+        consumer: owner,
+        position: record.saved,
+      }))
+    }
+  }
+
+  @plan = plan
+}
+
+// Returns none for a heartbeat that's a duplicate, or was overtaken by a later one.
+pub fn Coordinator.receive(
+  edit self,
+  heartbeat: Heartbeat,
+  now: Time,
+  edit events: List<Event>,
+) -> Reply? {
+  spec sender = heartbeat.sender
+  claim @plan == old @plan
+  claim (result is none)
+    == (old @newest_stamps[sender] is some(newest) and heartbeat.stamp <= newest)
+
+  // Only the sender's deadline changes, and it gets a whole timeout.
+  claim @deadlines
+    == if result is none {
+      old @deadlines
+    } else {
+      (old @deadlines).with_item_at(
+        sender,
+        if heartbeat.is_leaving { none } else { now + @timing.timeout },
+      )
+    }
+
+  // A position changes only to what its present owner reports under the present epoch.
+  claim every partition, was in old @partitions {
+    @partitions[partition].saved == was.saved
+      or (was.owner == sender
+        and heartbeat.progress.get(partition) is some(progress)
+        and progress.epoch == was.epoch
+        and progress.position == @partitions[partition].saved)
+  }
+
+  // Nothing is taken from another consumer.
+  claim every partition, was in old @partitions {
+    if was.owner is some(owner) and owner != sender { @partitions[partition] == was }
+  }
+
+  // The sender keeps what it owns, unless it releases it, leaves or has restarted.
+  claim if not heartbeat.is_leaving
+      and old @newest_stamps[sender]?.incarnation == heartbeat.stamp.incarnation {
+    every partition, was in old @partitions {
+      if was.owner == sender and heartbeat.progress.get(partition)?.is_released != true {
+        @partitions[partition].owner == sender and @partitions[partition].epoch == was.epoch
+      }
+    }
+  }
+
+  // The reply lists just what the sender owns, each with its saved position, and withdraws just
+  // what the plan gives to someone else.
+  claim if result is some(reply) {
+    reply.recipient == sender and lists_owned(reply.grants, @partitions, @plan.owners, sender)
+  }
+
+  consumer = heartbeat.sender
+  newest = @newest_stamps[consumer]
+  if newest is some(stamp) and heartbeat.stamp <= stamp { return none }
+  @newest_stamps[consumer] = heartbeat.stamp
+  has_restarted = newest is some(stamp) and stamp.incarnation != heartbeat.stamp.incarnation
+  if membership_change(@deadlines[consumer] is not none, has_restarted, heartbeat.is_leaving)
+      is some(change) {
+    events.push(:membership(consumer, change))
+  }
+
+  @deadlines[consumer] = if heartbeat.is_leaving { none } else { now + @timing.timeout }
+  save_progress(edit @partitions, heartbeat, edit events)
+
+  // A restarted member keeps its place in the plan, so it gets the same partitions under new
+  // epochs.
+  if has_restarted or heartbeat.is_leaving { revoke_all(edit @partitions, consumer) }
+  if not heartbeat.is_leaving {
+    grant_free(edit @partitions, @plan.owners, consumer, edit events)
+  }
+
+  Reply {
+    recipient: consumer,
+    stamp: heartbeat.stamp,
+    sent_at: heartbeat.sent_at,
+    is_farewell: heartbeat.is_leaving,
+    grants: grants_of(@partitions, @plan.owners, consumer),
+  }
+}
+
+table membership_change(is_member: Bool, has_restarted: Bool, is_leaving: Bool) -> Membership? {
+  false | _    | false => :admitted
+  true  | _    | true  => :departed
+  true  | true | false => :restarted
+  _     | _    | _     => none
+}
+
+fn save_progress(edit partitions: [Ownership], heartbeat: Heartbeat, edit events: List<Event>) {
+  claim every partition, was in old partitions {
+    if heartbeat.progress.get(partition) is some(progress)
+        and was.owner == heartbeat.sender
+        and was.epoch == progress.epoch {
+      partitions[partition].saved == max(was.saved, progress.position)
+        and partitions[partition].epoch == was.epoch
+        and partitions[partition].owner == if progress.is_released { none } else { was.owner }
+    } else {
+      partitions[partition] == was
+    }
+  }
+
+  for partition, progress in heartbeat.progress {
+    is_saved = partitions[partition].save(heartbeat.sender, progress)
+
+    // A consumer repeats a release until it hears back, which isn't worth reporting.
+    if not is_saved and progress.position != partitions[partition].saved {
+      events.push(:partition(PartitionEvent {
+        kind: :refused,
+        partition,
+        consumer: heartbeat.sender,
+        position: progress.position,
+      }))
+    }
+  }
+}
+
+fn revoke_all(edit partitions: [Ownership], consumer: ConsumerId) {
+  for edit record in partitions {
+    if record.owner == consumer { record.revoke() }
+  }
+}
+
+fn grant_free(
+  edit partitions: [Ownership],
+  planned: [ConsumerId?],
+  consumer: ConsumerId,
+  edit events: List<Event>,
+) {
+  require planned.size == partitions.size
+  claim every partition, was in old partitions {
+    if was.owner is none and planned[partition] == consumer {
+      partitions[partition].owner == consumer and partitions[partition].saved == was.saved
+    } else {
+      partitions[partition] == was
+    }
+  }
+
+  for partition, edit record in partitions {
+    if record.owner is none and planned[partition] == consumer {
+      record.grant(consumer)
+      events.push(:partition(PartitionEvent {
+        kind: :granted,
+        partition,
+        consumer,
+        position: record.saved,
+      }))
+    }
+  }
+}
+
+fn grants_of(
+  partitions: [Ownership],
+  planned: [ConsumerId?],
+  consumer: ConsumerId,
+) -> Map<PartitionId, Grant> {
+  claim lists_owned(result, partitions, planned, consumer)
+
+  var grants = Map<PartitionId, Grant>()
+  for partition, record in partitions {
+    if record.owner == consumer {
+      grants[partition] = Grant {
+        epoch: record.epoch,
+        saved: record.saved,
+        is_withdrawn: planned[partition] != consumer,
+      }
+    }
+  }
+
+  grants
+}
+
+spec fn lists_owned(
+  grants: Map<PartitionId, Grant>,
+  partitions: [Ownership],
+  planned: [ConsumerId?],
+  consumer: ConsumerId,
+) -> Bool {
+  (every partition, record in partitions {
+    if record.owner == consumer { grants.has(partition) }
+  })
+    and every partition, grant in grants {
+      partition < partitions.size
+        and partition < planned.size
+        and partitions[partition].owner == consumer
+        and grant.epoch == partitions[partition].epoch
+        and grant.saved == partitions[partition].saved
+        and grant.is_withdrawn == (planned[partition] != consumer)
+    }
+}

@@ -1,0 +1,115 @@
+import ./protocol { Progress }
+
+const ann = 0
+const bob = 1
+
+// A coordinator of two partitions, with a clock and a stamp for whoever speaks next.
+type Bench {
+  coordinator: Coordinator,
+  now: Time = 0s,
+  sequence: Size = 0,
+  events: List<Event> = [],
+}
+
+fn Bench.heartbeat(
+  edit self,
+  sender: ConsumerId,
+  progress: List<(PartitionId, Progress)> = [],
+) -> Heartbeat {
+  @sequence += 1
+  Heartbeat {
+    sender,
+    stamp: Stamp { incarnation: 1, sequence: @sequence },
+    sent_at: @now,
+    progress: Map.of_pairs(progress),
+  }
+}
+
+fn Bench.deliver(edit self, heartbeat: Heartbeat) -> Reply? {
+  @coordinator.receive(heartbeat, @now, edit @events)
+}
+
+fn Bench.beat(
+  edit self,
+  sender: ConsumerId,
+  progress: List<(PartitionId, Progress)> = [],
+) -> ignorable List<(PartitionId, Grant)> {
+  heartbeat = @heartbeat(sender, progress)
+  reply = @deliver(heartbeat) else panic("a new heartbeat is answered")
+  reply.grants.into_list()
+}
+
+fn Bench.tick_after(edit self, wait: Duration) {
+  @now += wait
+  @coordinator.tick(@now, edit @events)
+}
+
+fn ann_owns_both() -> Bench {
+  roster = Roster { topic_count: 1, topic_of: [0, 0], subscriptions: [[0], [0]] }
+  var bench = Bench { coordinator: Coordinator(roster, Timing { timeout: 3s }) }
+  expect bench.beat(ann) == []
+  bench.tick_after(500ms)
+  expect bench.beat(ann) == [(0, Grant { epoch: 1, saved: 0 }), (1, Grant { epoch: 1, saved: 0 })]
+  bench
+}
+
+test "a partition is granted only after its release, at the released position" {
+  var bench = ann_owns_both()
+  bench.beat(bob)
+  bench.tick_after(500ms)
+  expect bench.beat(ann, [(1, Progress { epoch: 1, position: 4 })])
+    == [(0, Grant { epoch: 1, saved: 0 }), (1, Grant { epoch: 1, saved: 4, is_withdrawn: true })]
+  expect bench.beat(bob) == []
+
+  expect bench.beat(ann, [(1, Progress { epoch: 1, position: 6, is_released: true })])
+    == [(0, Grant { epoch: 1, saved: 0 })]
+  expect bench.beat(bob) == [(1, Grant { epoch: 2, saved: 6 })]
+}
+
+test "a silent member is dropped at its deadline, and can't save afterward" {
+  var bench = ann_owns_both()
+  bench.beat(ann, [(0, Progress { epoch: 1, position: 4 })])
+  bench.tick_after(2999ms)
+  expect bench.coordinator.members() == [ann]
+
+  bench.beat(bob)
+  bench.tick_after(1ms)
+  expect bench.beat(bob) == [(0, Grant { epoch: 2, saved: 4 }), (1, Grant { epoch: 2, saved: 0 })]
+  expect bench.beat(ann, [(0, Progress { epoch: 1, position: 30 })]) == []
+  expect bench.coordinator.partitions[0].saved == 4
+  expect bench.events.last()
+    == :partition(PartitionEvent { kind: :refused, partition: 0, consumer: ann, position: 30 })
+}
+
+test "a quick restart gets the same partitions back, with no new plan" {
+  var bench = ann_owns_both()
+  reply = bench.deliver(Heartbeat {
+    sender: ann,
+    stamp: Stamp { incarnation: 2, sequence: 1 },
+    sent_at: bench.now,
+  })
+
+  expect reply?.grants
+    == Map.of_pairs([(0, Grant { epoch: 2, saved: 0 }), (1, Grant { epoch: 2, saved: 0 })])
+  bench.tick_after(500ms)
+  expect bench.events.count(event => event is :assigned(_)) == 1
+}
+
+test "a delayed heartbeat doesn't bring back a member that left" {
+  var bench = ann_owns_both()
+  delayed = bench.heartbeat(ann)
+  goodbye = Heartbeat { ..bench.heartbeat(ann), is_leaving: true }
+  expect bench.deliver(goodbye)?.is_farewell == true
+  expect bench.deliver(each(delayed, goodbye)) is none
+  expect bench.coordinator.members() == []
+  expect bench.coordinator.partitions.all(record => record.owner is none)
+}
+
+test "a withdrawal is called off if the newcomer leaves first" {
+  var bench = ann_owns_both()
+  bench.beat(bob)
+  bench.tick_after(500ms)
+  _ = bench.deliver(Heartbeat { ..bench.heartbeat(bob), is_leaving: true })
+  bench.tick_after(500ms)
+  expect bench.beat(ann) == [(0, Grant { epoch: 1, saved: 0 }), (1, Grant { epoch: 1, saved: 0 })]
+}

@@ -1,0 +1,27 @@
+// What the nodes say that they did, for the report. No node reads these.
+import ./ids { ConsumerId, PartitionId }
+import ./protocol { Position }
+
+pub type Event =
+  | membership(ConsumerId, Membership)
+  | assigned(Assignment)
+  | partition(PartitionEvent)
+
+pub type Membership = admitted | restarted | departed | expired
+
+pub data Assignment {
+  members: List<ConsumerId>,
+  owners: List<ConsumerId?>,  // by partition
+}
+
+pub data PartitionEvent {
+  kind: Kind,
+  partition: PartitionId,
+  consumer: ConsumerId,
+  position: Position,
+}
+
+pub type Kind =
+  | withdrawn
+  | granted
+  | refused  // A former owner tried to save this position.
