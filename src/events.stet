@@ -25,3 +25,8 @@ pub type Kind =
   | withdrawn
   | granted
   | refused  // A former owner tried to save this position.
+  | started
+  | consumed  // The consumer read the message at this position.
+  | stopped(Cause)
+
+pub type Cause = released | lease_ended | left | crashed

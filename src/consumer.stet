@@ -1,0 +1,209 @@
+// A consumer's rules. It reads only under a lease, which runs for one timeout from when it sent its
+// latest answered heartbeat. The coordinator counts the same timeout from when that heartbeat
+// arrived, so a consumer that's cut off has always stopped before its partitions are given away.
+import ./events { Cause, Event, Kind, PartitionEvent }
+import ./ids { ConsumerId, PartitionId }
+import ./protocol { Epoch, Grant, Heartbeat, Position, Progress, Reply, Stamp, Time, Timing }
+
+pub type Consumer {
+  id: ConsumerId,
+  timing: Timing,
+  newest_sent: Stamp,
+  newest_answered: Stamp,
+  next_heartbeat: Time,
+  next_read: Time,
+  lease_end: Time? = none,
+  pub readonly phase: Phase = :running,
+  pub readonly holdings: Map<PartitionId, Holding> = Map(),
+}
+
+pub type Phase = running | leaving | gone
+
+pub data Holding { epoch: Epoch, position: Position, state: State }
+
+pub type State =
+  | waiting  // for a lease
+  | reading
+  | released  // for good, though it's kept and reported until the coordinator has heard
+
+// Each start of the same consumer needs a higher incarnation than the last.
+pub fn Consumer.new(id: ConsumerId, incarnation: Size, timing: Timing, now: Time) -> Consumer {
+  stamp = Stamp { incarnation, sequence: 0 }
+  Consumer {
+    id,
+    timing,
+    newest_sent: stamp,
+    newest_answered: stamp,
+    next_heartbeat: now,
+    next_read: now + timing.pace,
+  }
+}
+
+// Returns when `tick` next has something to do.
+pub fn Consumer.next_tick(self) -> Time {
+  next = min(@next_heartbeat, @next_read)
+  if @lease_end is some(end) { min(next, end) } else { next }
+}
+
+// Reads a message from each partition if that's due, and returns a heartbeat if one is due.
+pub fn Consumer.tick(edit self, now: Time, edit events: List<Event>) -> Heartbeat? {
+  @check_lease(now, edit events)
+  if now >= @next_read {
+    @next_read = now + @timing.pace
+    for partition, edit holding in @holdings {
+      if holding.state is not :reading { continue }
+      events.push(describe(:consumed, @id, partition, holding))
+      holding.position += 1
+    }
+  }
+
+  if now < @next_heartbeat { return none }
+  @next_heartbeat = now + @timing.heartbeat
+  @newest_sent.sequence += 1
+  progress = @holdings.map((partition, holding) => {
+    (
+      partition,
+      Progress {
+        epoch: holding.epoch,
+        position: holding.position,
+        is_released: holding.state is :released,
+      },
+    )
+  })
+
+  Heartbeat {
+    sender: @id,
+    stamp: @newest_sent,
+    sent_at: now,
+    is_leaving: @phase is not :running,
+    progress: Map.of_pairs(progress),
+  }
+}
+
+fn Consumer.check_lease(edit self, now: Time, edit events: List<Event>) {
+  if @lease_end is some(end) and end <= now {
+    @lease_end = none
+    @stop_all(:waiting, :lease_ended, edit events)
+  }
+}
+
+fn Consumer.stop_all(edit self, state: State, cause: Cause, edit events: List<Event>) {
+  claim every partition, was in old @holdings {
+    @holdings.get(partition) == if was.state is :reading { Holding { ..was, state } } else { was }
+  }
+
+  for partition, edit holding in @holdings {
+    if holding.state is not :reading { continue }
+    holding.state = state
+    events.push(describe(:stopped(cause), @id, partition, holding))
+  }
+}
+
+// Stops reading. Heartbeats go on, with the last positions, until the coordinator says farewell.
+pub fn Consumer.leave(edit self, now: Time, edit events: List<Event>) {
+  @stop_all(:released, :left, edit events)
+  @phase = :leaving
+  @next_heartbeat = now
+}
+
+// Ends the process, which tells the coordinator nothing.
+pub fn Consumer.crash(edit self, edit events: List<Event>) {
+  @stop_all(:released, :crashed, edit events)
+  @phase = :gone
+}
+
+pub fn Consumer.receive(edit self, reply: Reply, now: Time, edit events: List<Event>) {
+  spec is_heeded = old @phase is :running and reply.stamp > old @newest_answered
+
+  // A grant that's new to this consumer starts exactly at the saved position that came with it.
+  claim every partition, holding in @holdings {
+    if (old @holdings).get(partition) is some(was) and was.epoch == holding.epoch {
+      holding.position == was.position
+    } else {
+      reply.grants.get(partition) is some(grant)
+        and holding.epoch == grant.epoch
+        and holding.position == grant.saved
+    }
+  }
+
+  // Whatever else changes, a partition that's still granted is still being read.
+  claim if is_heeded and now < reply.sent_at + @timing.timeout {
+    every partition, was in old @holdings {
+      if was.state is :reading
+          and reply.grants.get(partition) is some(grant)
+          and grant.epoch == was.epoch
+          and not grant.is_withdrawn {
+        @holdings.get(partition) == was
+      }
+    }
+  }
+
+  // Nothing is read that has been withdrawn or is no longer granted.
+  claim if is_heeded {
+    every partition, holding in @holdings {
+      reply.grants.get(partition) is some(grant)
+        and (holding.state is :released or not grant.is_withdrawn)
+    }
+  }
+
+  // This drops duplicates, overtaken replies and replies to an earlier incarnation.
+  if reply.stamp <= @newest_answered { return }
+  @newest_answered = reply.stamp
+  if @phase is not :running {
+    if reply.is_farewell { @phase = :gone }
+    return
+  }
+
+  @check_lease(now, edit events)
+  lease_end = reply.sent_at + @timing.timeout
+  has_lease = now < lease_end
+  if has_lease { @lease_end = lease_end }
+
+  var holdings = Map<PartitionId, Holding>()
+  for partition, grant in reply.grants {
+    invariant every done, granted in reply.grants {
+      if not _rest.has(done) {
+        holdings.get(done)
+          == after_grant(holding_for(granted, @holdings.get(done)), granted, has_lease)
+      }
+    }
+
+    was = holding_for(grant, @holdings.get(partition))
+    holding = after_grant(was, grant, has_lease)
+    holdings[partition] = holding
+    if holding.state == was.state { continue }
+
+    // The next owner is waiting for a release, so it goes out at once.
+    if holding.state is :released { @next_heartbeat = now }
+    if holding.state is :reading {
+      events.push(describe(:started, @id, partition, holding))
+    } else if was.state is :reading {
+      events.push(describe(:stopped(:released), @id, partition, holding))
+    }
+  }
+
+  @holdings = holdings
+}
+
+// What was read under an earlier epoch doesn't count, since it may never have been saved.
+fn holding_for(grant: Grant, current: Holding?) -> Holding {
+  if current is some(holding) and holding.epoch == grant.epoch { return holding }
+  Holding { epoch: grant.epoch, position: grant.saved, state: :waiting }
+}
+
+fn after_grant(holding: Holding, grant: Grant, has_lease: Bool) -> Holding {
+  Holding { ..holding, state: next_state(holding.state, grant.is_withdrawn, has_lease) }
+}
+
+// A release is final even if the withdrawal is called off, since it may be on its way to the
+// coordinator, which would then free the partition.
+table next_state(state: State, is_withdrawn: Bool, has_lease: Bool) -> State {
+  :released | _     | _     => :released
+  _         | true  | _     => :released
+  _         | false | true  => :reading
+  _         | false | false => :waiting
+}
+
+fn describe(kind: Kind, consumer: ConsumerId, partition: PartitionId, holding: Holding) -> Event {
+  :partition(PartitionEvent { kind, partition, consumer, position: holding.position })
+}

@@ -1,0 +1,104 @@
+type Bench {
+  consumer: Consumer,
+  now: Time = 0s,
+  sent: List<Heartbeat> = [],
+  events: List<Event> = [],
+}
+
+fn Bench.run_until(edit self, end: Time) {
+  while @consumer.next_tick() <= end {
+    if @consumer.tick(@consumer.next_tick(), edit @events) is some(heartbeat) {
+      @sent.push(heartbeat)
+    }
+  }
+
+  @now = end
+}
+
+fn Bench.last_sent(self) -> Heartbeat {
+  @sent.last() else panic("a consumer begins with a heartbeat")
+}
+
+fn reply_to(heartbeat: Heartbeat, grants: List<(PartitionId, Grant)>) -> Reply {
+  Reply {
+    recipient: heartbeat.sender,
+    stamp: heartbeat.stamp,
+    sent_at: heartbeat.sent_at,
+    is_farewell: heartbeat.is_leaving,
+    grants: Map.of_pairs(grants),
+  }
+}
+
+fn Bench.deliver(edit self, reply: Reply) { @consumer.receive(reply, @now, edit @events) }
+
+fn Bench.answer(edit self, grants: List<(PartitionId, Grant)>) {
+  @deliver(reply_to(@last_sent(), grants))
+}
+
+const first = Grant { epoch: 1, saved: 10 }
+
+// Partitions 0 and 1 were granted at 0s, and have been read from position 10 up to 15.
+fn reading_two() -> Bench {
+  var bench = Bench {
+    consumer: Consumer(0, 2, Timing { heartbeat: 500ms, timeout: 3s, pace: 100ms }, 0s),
+  }
+
+  bench.run_until(0s)
+  bench.answer([(0, first), (1, first)])
+  bench.run_until(500ms)
+  expect bench.last_sent().progress.get(each(0, 1)) == Progress { epoch: 1, position: 15 }
+  bench
+}
+
+test "a withdrawn partition is released at once, while the other is still read" {
+  var bench = reading_two()
+  bench.answer([(0, first), (1, Grant { ..first, is_withdrawn: true })])
+  bench.run_until(700ms)
+  expect bench.last_sent().sent_at == 500ms
+  expect bench.last_sent().progress.get(1) == Progress { epoch: 1, position: 15, is_released: true }
+  expect bench.consumer.holdings.get(0) == Holding { epoch: 1, position: 17, state: :reading }
+
+  // Calling the withdrawal off doesn't undo the release.
+  bench.answer([(0, first), (1, first)])
+  expect bench.consumer.holdings.get(1) == Holding { epoch: 1, position: 15, state: :released }
+}
+
+test "reading stops when the lease ends, and carries on in place under the same epoch" {
+  var bench = reading_two()
+  bench.run_until(5s)
+  expect bench.consumer.holdings.get(0) == Holding { epoch: 1, position: 39, state: :waiting }
+
+  bench.answer([(0, first), (1, Grant { epoch: 3, saved: 15 })])
+  expect bench.consumer.holdings.get(0) == Holding { epoch: 1, position: 39, state: :reading }
+  expect bench.consumer.holdings.get(1) == Holding { epoch: 3, position: 15, state: :reading }
+}
+
+test "a reply that took a whole timeout gives no lease" {
+  var bench = reading_two()
+  slow = reply_to(bench.last_sent(), [(0, first)])
+  bench.run_until(3500ms)
+  bench.deliver(slow)
+  expect bench.consumer.holdings.get(0)?.state == :waiting
+}
+
+test "an old reply, or one to an earlier incarnation, changes nothing" {
+  var bench = reading_two()
+  before = bench.consumer.holdings
+  stamp = each(Stamp { incarnation: 2, sequence: 1 }, Stamp { incarnation: 1, sequence: 99 })
+  bench.deliver(Reply { ..reply_to(bench.last_sent(), []), stamp })
+  expect bench.consumer.holdings == before
+}
+
+test "a leaving consumer repeats its last positions until the farewell" {
+  var bench = reading_two()
+  overtaken = reply_to(bench.last_sent(), [(0, first), (2, first)])
+  bench.consumer.leave(bench.now, edit bench.events)
+  bench.deliver(overtaken)
+  bench.run_until(2s)
+  expect bench.consumer.phase == :leaving and bench.last_sent().is_leaving
+  expect bench.last_sent().progress.values()
+    == List.filled(2, Progress { epoch: 1, position: 15, is_released: true })
+
+  bench.answer([])
+  expect bench.consumer.phase == :gone
+}
