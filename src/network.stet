@@ -1,0 +1,84 @@
+// A simulated network that loses, duplicates and delays packets, and so also reorders them.
+import random
+import ./ids { ConsumerId }
+import ./protocol { Heartbeat, Reply, Time }
+
+pub type Percent = Int where 0 <= it <= 100
+pub data Delay { least: Duration, most: Duration } where 0s <= least <= most
+
+pub data Conditions {
+  loss: Percent = 0,
+  duplicates: Percent = 0,
+  delay: Delay = Delay { least: 5ms, most: 20ms },
+}
+
+pub type Packet = heartbeat(Heartbeat) | reply(Reply)
+
+// Every packet travels on the link between one consumer and the coordinator.
+fn Packet.link(self) -> ConsumerId {
+  match self {
+    :heartbeat(heartbeat) => heartbeat.sender
+    :reply(reply) => reply.recipient
+  }
+}
+
+pub data Traffic { sent: Size = 0, lost: Size = 0, duplicated: Size = 0 }
+
+pub type Network {
+  pub conditions: Conditions,
+  pub readonly traffic: Traffic = Traffic {},
+  rng: random.Rng,
+  cut_links: Set<ConsumerId> = Set(),
+  in_flight: Heap<Flight> = Heap(),
+  flight_count: Size = 0,
+}
+
+// The number keeps packets that arrive together in the order that they were sent.
+type Flight { arrival: Time, number: Size, packet: Packet }
+
+fn lands_first(a: Flight, b: Flight) -> Bool { (a.arrival, a.number) < (b.arrival, b.number) }
+
+pub fn Network.new(conditions: Conditions, seed: Int) -> Network {
+  Network { conditions, rng: random.new(seed) }
+}
+
+// A cut link loses what's sent on it, and what would have arrived while it's cut.
+pub fn Network.cut(edit self, link: ConsumerId) { @cut_links.add(link) }
+
+pub fn Network.heal(edit self, link: ConsumerId) { @cut_links.swap_remove(link) }
+
+pub fn Network.send(edit self, take packet: Packet, now: Time) {
+  @traffic.sent += 1
+  if @cut_links.has(packet.link()) or @happens(@conditions.loss) {
+    @traffic.lost += 1
+    return
+  }
+
+  if @happens(@conditions.duplicates) {
+    @traffic.duplicated += 1
+    @launch(packet, now)
+  }
+
+  @launch(packet, now)
+}
+
+fn Network.happens(edit self, chance: Percent) -> Bool { @rng.below(100) < chance }
+
+fn Network.launch(edit self, take packet: Packet, now: Time) {
+  delay = Duration.from_ms(@rng.between(@conditions.delay.least.ms(), @conditions.delay.most.ms()))
+  @in_flight.push(Flight { arrival: now + delay, number: @flight_count, packet }, lands_first)
+  @flight_count += 1
+}
+
+pub fn Network.next_arrival(self) -> Time? { @in_flight.peek()?.arrival }
+
+// Returns the next packet that has arrived by now.
+pub fn Network.receive(edit self, now: Time) -> Packet? {
+  while @next_arrival() is some(arrival) and arrival <= now {
+    flight = try @in_flight.pop(lands_first)
+    if not @cut_links.has(flight.packet.link()) { return flight.packet }
+    @traffic.lost += 1
+  }
+
+  none
+}
