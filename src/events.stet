@@ -1,8 +1,10 @@
-// What the nodes say that they did, for the report. No node reads these.
+// What the script and the nodes did, for the report. No node reads these.
 import ./ids { ConsumerId, PartitionId }
 import ./protocol { Position }
+import ./scenario { Action }
 
 pub type Event =
+  | scripted(Action)
   | membership(ConsumerId, Membership)
   | assigned(Assignment)
   | partition(PartitionEvent)

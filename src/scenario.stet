@@ -1,0 +1,19 @@
+// All that a run is made from.
+import ./ids { ConsumerId }
+import ./network { Conditions }
+import ./protocol { Time, Timing }
+import ./roster { Roster }
+
+pub data Scenario {
+  roster: Roster,
+  timing: Timing = Timing {},
+  conditions: Conditions = Conditions {},
+  seed: Int = 1,
+  script: List<Step>,  // in order of time
+  end: Time,
+}
+
+pub data Step { time: Time, action: Action }
+
+pub type Action = consumer(Verb, ConsumerId) | network(Conditions)
+pub type Verb = join | leave | crash | cut | heal

@@ -1,0 +1,106 @@
+// Runs the coordinator and the consumers through a scenario. They meet only through the network.
+import ./consumer { Consumer }
+import ./coordinator { Coordinator }
+import ./events { Event }
+import ./ids { ConsumerId }
+import ./network { Network }
+import ./protocol { Time }
+import ./scenario { Action, Scenario }
+
+pub type Simulation {
+  scenario: Scenario,
+  steps_done: Size = 0,
+  pub readonly now: Time = 0s,
+  pub readonly coordinator: Coordinator,
+  pub readonly network: Network,
+  // By consumer, and none for one that has no process.
+  pub readonly consumers: List<Consumer?>,
+}
+
+pub fn Simulation.new(scenario: Scenario) -> Simulation {
+  Simulation {
+    scenario,
+    coordinator: Coordinator(scenario.roster, scenario.timing),
+    network: Network(scenario.conditions, scenario.seed),
+    consumers: List.filled(scenario.roster.subscriptions.size, none),
+  }
+}
+
+// Moves on to the next time that anything is due, and returns what happened then. Returns none once
+// the run is over.
+pub fn Simulation.advance(edit self) -> List<Event>? {
+  next = @next_due()
+  if next >= @scenario.end { return none }
+  @now = next
+
+  var events = List<Event>()
+  while @scenario.script.get(@steps_done) is some(step) and step.time <= @now {
+    @steps_done += 1
+    @perform(step.action, edit events)
+  }
+
+  // Consumers go first, so that a lease that ends just as its member expires is seen to end first.
+  for edit slot in @consumers {
+    if edit slot is some(consumer) and consumer.next_tick() <= @now {
+      if consumer.tick(@now, edit events) is some(heartbeat) {
+        @network.send(:heartbeat(heartbeat), @now)
+      }
+    }
+  }
+
+  @deliver_packets(edit events)
+  if @coordinator.next_tick <= @now { @coordinator.tick(@now, edit events) }
+  events
+}
+
+fn Simulation.next_due(self) -> Time {
+  var next = @coordinator.next_tick
+  if @scenario.script.get(@steps_done) is some(step) { next = min(next, step.time) }
+  if @network.next_arrival() is some(arrival) { next = min(next, arrival) }
+  for slot in @consumers {
+    if slot is some(consumer) { next = min(next, consumer.next_tick()) }
+  }
+
+  next
+}
+
+fn Simulation.perform(edit self, action: Action, edit events: List<Event>) {
+  events.push(:scripted(action))
+  match action {
+    :network(conditions) => @network.conditions = conditions
+    :consumer(:cut, id) => @network.cut(id)
+    :consumer(:heal, id) => @network.heal(id)
+    :consumer(:leave, id) => if edit @consumers[id] is some(consumer) {
+      consumer.leave(@now, edit events)
+    }
+    :consumer(:crash, id) => @kill(id, edit events)
+    :consumer(:join, id) => {
+      // The last process may still be waiting for its farewell.
+      @kill(id, edit events)
+
+      // The step's number only goes up, like the boot count that a real host would keep.
+      @consumers[id] = Consumer(id, @steps_done, @scenario.timing, @now)
+    }
+  }
+}
+
+fn Simulation.kill(edit self, id: ConsumerId, edit events: List<Event>) {
+  if edit @consumers[id] is some(consumer) { consumer.crash(edit events) }
+  @consumers[id] = none
+}
+
+fn Simulation.deliver_packets(edit self, edit events: List<Event>) {
+  while @network.receive(@now) is some(packet) {
+    match packet {
+      :heartbeat(heartbeat) => {
+        reply = @coordinator.receive(heartbeat, @now, edit events) else continue
+        @network.send(:reply(reply), @now)
+      }
+      :reply(reply) => {
+        edit consumer = @consumers[reply.recipient] else continue
+        consumer.receive(reply, @now, edit events)
+        if consumer.phase is :gone { @consumers[reply.recipient] = none }
+      }
+    }
+  }
+}

@@ -1,0 +1,71 @@
+import ./events { Kind, PartitionEvent }
+import ./network { Conditions, Delay }
+import ./roster { Roster }
+import ./scenario { Step, Verb }
+
+const ann = 0
+const bob = 1
+
+fn at(time: Time, verb: Verb, consumer: ConsumerId) -> Step {
+  Step { time, action: :consumer(verb, consumer) }
+}
+
+// Runs two consumers of two partitions for 20s, with every packet taking 10ms. Returns when each
+// consumer started and stopped, and at which position.
+fn handovers(script: List<Step>) -> List<(Time, PartitionEvent)> {
+  var simulation = Simulation(Scenario {
+    roster: Roster { topic_count: 1, topic_of: [0, 0], subscriptions: [[0], [0]] },
+    conditions: Conditions { delay: Delay { least: 10ms, most: 10ms } },
+    script,
+    end: 20s,
+  })
+
+  var found = List<(Time, PartitionEvent)>()
+  while simulation.advance() is some(events) {
+    for event in events {
+      if event is :partition(change) and change.kind is :started | :stopped(_) | :refused {
+        found.push((simulation.now, change))
+      }
+    }
+  }
+
+  found
+}
+
+fn did(
+  time: Time,
+  consumer: ConsumerId,
+  kind: Kind,
+  partition: Size,
+  position: Size,
+) -> (Time, PartitionEvent) {
+  (time, PartitionEvent { kind, partition, consumer, position })
+}
+
+test "a join moves one partition, with nothing reread, and the other is never paused" {
+  expect handovers([at(0s, :join, ann), at(2s, :join, bob)]) == [
+    did(520ms, ann, :started, 0, 0),
+    did(520ms, ann, :started, 1, 0),
+    did(2520ms, ann, :stopped(:released), 1, 20),
+    did(3020ms, bob, :started, 1, 20),
+  ]
+}
+
+test "after a crash, the new owner starts at the last saved position" {
+  expect handovers([at(0s, :join, ann), at(0s, :join, bob), at(2350ms, :crash, bob)])[2..]
+    == [did(2350ms, bob, :stopped(:crashed), 1, 18), did(5520ms, ann, :started, 1, 15)]
+}
+
+test "a consumer that's cut off stops first, and is refused when it comes back" {
+  script = [at(0s, :join, ann), at(0s, :join, bob), at(2350ms, :cut, bob), at(8s, :heal, bob)]
+  expect handovers(script)[2..5] == [
+    did(5s, bob, :stopped(:lease_ended), 1, 44),
+    did(5520ms, ann, :started, 1, 15),
+    did(8010ms, bob, :refused, 1, 44),
+  ]
+}
+
+test "a consumer that leaves saves its exact position, and needs no timeout" {
+  expect handovers([at(0s, :join, ann), at(0s, :join, bob), at(2350ms, :leave, bob)])[2..]
+    == [did(2350ms, bob, :stopped(:left), 1, 18), did(2520ms, ann, :started, 1, 18)]
+}
