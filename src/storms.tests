@@ -1,0 +1,197 @@
+// Checks the rules in NOTES.md from outside, after every step of random runs on bad networks.
+import random
+import ./events { Cause, Kind, PartitionEvent }
+import ./ids { ConsumerId }
+import ./network { Conditions, Delay }
+import ./protocol { Timing }
+import ./roster { Roster }
+import ./scenario { Scenario, Step, Verb }
+import ./simulation { Simulation }
+
+const consumers: List<ConsumerId> = [0, 1, 2, 3]
+const topics: List<Size> = [0, 1, 2]
+
+// The storm is over by `calm_from`. The wait after it outlasts the slowest packet and a timeout.
+const calm_from = 20s
+const settled_from = 32s
+
+fn random_conditions(edit rng: random.Rng) -> Conditions {
+  most = [0ms, 30ms, 400ms, 2s, 6s][rng.below(5)]
+  Conditions {
+    loss: [0, 10, 40, 80][rng.below(4)],
+    duplicates: [0, 30][rng.below(2)],
+    delay: Delay { least: 0s, most },
+  }
+}
+
+// Times fall on a coarse grid, so that steps, heartbeats and deadlines often tie.
+fn random_script(edit rng: random.Rng) -> List<Step> {
+  var script = List<Step>(), time = 0s, running = Set<ConsumerId>()
+  while time < calm_from {
+    id = rng.below(consumers.size)
+    verbs: List<Verb> = if running.has(id) { [:leave, :crash, :cut, :heal, :heal] } else { [:join] }
+    verb = verbs[rng.below(verbs.size)]
+    if verb is :join { running.add(id) }
+    if verb is :leave | :crash { running.swap_remove(id) }
+    script.push(Step { time, action: :consumer(verb, id) })
+    if rng.chance(0.1) {
+      script.push(Step { time, action: :network(random_conditions(edit rng)) })
+    }
+
+    time += [0s, 100ms, 500ms, 1s, 3s][rng.below(5)]
+  }
+
+  script.push(Step { time: calm_from, action: :network(Conditions {}) })
+  for id in consumers {
+    script.push(Step { time: calm_from, action: :consumer(:heal, id) })
+  }
+
+  script
+}
+
+fn random_scenario(seed: Int) -> Scenario {
+  var rng = random.new(seed)
+  Scenario {
+    roster: Roster {
+      topic_count: topics.size,
+      topic_of: List.filled_by(rng.between(1, 8), _ => rng.below(topics.size)),
+      subscriptions: consumers.map(_ => topics.filter(_ => rng.chance(0.7))),
+    },
+    timing: Timing {
+      heartbeat: [200ms, 500ms][rng.below(2)],
+      timeout: [1s, 3s][rng.below(2)],
+      pace: 200ms,
+    },
+    conditions: random_conditions(edit rng),
+    seed,
+    script: random_script(edit rng),
+    end: settled_from + 3s,
+  }
+}
+
+// What an onlooker knows about one partition.
+type Watch {
+  owner: ConsumerId? = none,
+  is_reassigned: Bool = false,  // Since the grant, some assignment has named another consumer.
+  is_being_read: Bool = false,
+  reached: Int? = none,  // Where the present owner has got to, once it has begun.
+  saved: Int = 0,
+  read_up_to: Int = 0,
+}
+
+// Rule 4: the saved position only moves up, and only over what the present owner has read.
+fn Watch.see_saved(edit self, position: Int) {
+  if position == @saved { return }
+  expect @owner is not none and @reached is some(reached) and @saved < position <= reached
+  @saved = position
+}
+
+fn Watch.see(edit self, event: PartitionEvent, roster: Roster) {
+  match event.kind {
+    :granted => {
+      expect roster.subscriptions[event.consumer].has(roster.topic_of[event.partition])  // Rule 1
+      expect not @is_being_read                                                          // Rule 5
+      @see_saved(event.position)
+      @owner = event.consumer
+      @is_reassigned = false
+      @reached = none
+    }
+    :started => {
+      expect @owner == event.consumer and not @is_being_read  // Rule 5
+      expect event.position == (@reached else @saved)         // Rule 3
+      @is_being_read = true
+      @reached = event.position
+    }
+    :consumed => {
+      expect @owner == event.consumer and @is_being_read                   // Rule 5
+      expect event.position == @reached and event.position <= @read_up_to  // Rule 3
+      @reached = event.position + 1
+      @read_up_to = max(@read_up_to, event.position + 1)
+    }
+    :stopped(cause) => {
+      expect @owner == event.consumer and @is_being_read
+      expect cause != :released or @is_reassigned  // Rule 6
+      @is_being_read = false
+    }
+    :withdrawn | :refused => {}
+  }
+}
+
+// Rule 7. A more even load may need a chain of moves, so this follows every chain from each member.
+fn expect_settled(scenario: Scenario, watches: [Watch]) {
+  roster = scenario.roster
+  members = consumers.filter(id => {
+    last = scenario.script.last_where(
+      step => step.action is :consumer(:join | :leave | :crash, who) and who == id
+    )
+    last?.action == :consumer(:join, id)
+  })
+
+  for partition, watch in watches {
+    expect watch.is_being_read
+      == members.any(id => roster.subscriptions[id].has(roster.topic_of[partition]))
+  }
+
+  loads = consumers.map(id => watches.count(watch => watch.owner == id))
+  for member in members {
+    var chain: List<ConsumerId> = [member]
+    for _ in members {
+      for partition, watch in watches {
+        if watch.owner is some(owner) and chain.has(owner) {
+          for id in members {
+            if roster.subscriptions[id].has(roster.topic_of[partition]) { chain.push_unique(id) }
+          }
+        }
+      }
+    }
+
+    expect chain.all(id => loads[id] >= loads[member] - 1)
+  }
+}
+
+// Returns the kinds of event that the run had.
+fn check_run(scenario: Scenario) -> List<Kind> {
+  var simulation = Simulation(scenario), kinds = List<Kind>(), has_group_changed = false
+  var watches = List.filled(scenario.roster.topic_of.size, Watch {})
+  while simulation.advance() is some(events) {
+    for event in events {
+      // Rule 2, once the storm is over.
+      expect simulation.now < settled_from
+        or event is :partition(PartitionEvent { kind: :consumed, .. })
+      match event {
+        :scripted(_) => {}
+        :membership(_, change) => if change != :restarted { has_group_changed = true }
+        :assigned(assignment) => {
+          expect has_group_changed  // Rule 2
+          has_group_changed = false
+          for partition, edit watch in watches {
+            if assignment.owners[partition] != watch.owner { watch.is_reassigned = true }
+          }
+        }
+        :partition(change) => {
+          watches[change.partition].see(change, scenario.roster)
+          kinds.push_unique(change.kind)
+        }
+      }
+    }
+
+    for partition, record in simulation.coordinator.partitions {
+      watches[partition].see_saved(record.saved)
+      if record.owner is none { watches[partition].owner = none }
+    }
+  }
+
+  expect_settled(scenario, watches)
+  kinds
+}
+
+test "every rule holds through a storm, and the group settles after it" (seed: u32) {
+  _ = check_run(random_scenario(seed))
+}
+
+test "the storms reach every kind of event" {
+  var kinds = List<Kind>()
+  for seed in 0..20 { kinds += check_run(random_scenario(seed)) }
+  expect kinds.has(:withdrawn) and kinds.has(:refused)
+  expect Cause.all.all(cause => kinds.has(:stopped(cause)))
+}
