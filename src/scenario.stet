@@ -17,3 +17,6 @@ pub data Step { time: Time, action: Action }
 
 pub type Action = consumer(Verb, ConsumerId) | network(Conditions)
 pub type Verb = join | leave | crash | cut | heal
+
+// What the user calls each topic and consumer. Only the report needs these.
+pub data Names { topics: List<Text> = [], consumers: List<Text> = [] }

@@ -1,0 +1,220 @@
+// Reads a scenario file. README.md describes the format.
+import time
+import ./ids { ConsumerId, TopicId }
+import ./network { Conditions, Delay, Percent }
+import ./protocol { Interval, Time, Timing }
+import ./roster { Roster }
+import ./scenario { Names, Scenario, Step, Verb }
+
+// The line is none for a mistake in the file as a whole.
+pub data Mistake { line: Int?, message: Text }
+
+type Problem { message: Text }
+
+pub fn parse(text: Str) -> (Scenario, Names) {
+  var draft = Draft {}
+  for index, line in text.trim_prefix("\u{feff}").lines() {
+    words = line.cut('#').0.words().list()
+    draft.read_line(words) catch problem {
+      fail Mistake { line: index + 1, message: problem.message }
+    }
+  }
+
+  draft.finish() catch problem { fail Mistake { line: none, message: problem.message } }
+}
+
+type Draft {
+  names: Names = Names {},
+  roster: Roster = Roster { topic_count: 0, topic_of: [], subscriptions: [] },
+  timing: Timing = Timing {},
+  conditions: Conditions = Conditions {},
+  seed: Int = 1,
+  script: List<Step> = [],
+  end: Time? = none,
+  settings_seen: Set<Text> = Set(),
+  running: Set<ConsumerId> = Set(),
+}
+
+table Directive | form: Str                | is_setting: Bool {
+  topic         | "topic NAME PARTITIONS"  | false
+  consumer      | "consumer NAME TOPIC..." | false
+  at            | "at TIME join|leave|crash|cut|heal CONSUMER..., or at TIME network ..." | false
+  network       | "network [loss N%] [duplicates N%] [delay TIME..TIME]" | true
+  heartbeat     | "heartbeat TIME"         | true
+  timeout       | "timeout TIME"           | true
+  pace          | "pace TIME"              | true
+  seed          | "seed NUMBER"            | true
+  end           | "end TIME"               | true
+}
+
+fn Directive.misused(self) -> Problem { Problem { message: "expected {@form}" } }
+
+fn Draft.read_line(edit self, words: [Str]) {
+  first = words.first() else return
+  directive = Directive.from_name(first) else {
+    choices = Directive.all.map(each => each.name).join(", ")
+    fail Problem { message: "a line can't begin with '{first}', only with one of: {choices}" }
+  }
+
+  if directive.is_setting and not @settings_seen.add(first) {
+    fail Problem { message: "{first} is set twice" }
+  }
+
+  rest = words[1..]
+  match directive {
+    :topic => @add_topic(rest)
+    :consumer => @add_consumer(rest)
+    :at => @add_steps(rest)
+    :network => @conditions = read_conditions(rest)
+    :heartbeat => @timing.heartbeat = read_interval(only_word(rest, directive))
+    :timeout => @timing.timeout = read_interval(only_word(rest, directive))
+    :pace => @timing.pace = read_interval(only_word(rest, directive))
+    :seed => @seed = only_word(rest, directive).to_int() else fail directive.misused()
+    :end => @end = read_interval(only_word(rest, directive))
+  }
+}
+
+fn only_word(words: [Str], directive: Directive) -> Text {
+  [word] = words else fail directive.misused()
+  word
+}
+
+fn Draft.add_topic(edit self, words: [Str]) {
+  [name, digits] = words else fail Directive.topic.misused()
+  count = read_count(digits)
+    else fail Problem { message: "'{digits}' isn't a number of partitions" }
+  add_name(edit @names.topics, name)
+  @roster.topic_of.grow_by(count, @roster.topic_count)
+  @roster.topic_count += 1
+}
+
+fn read_count(word: Str) -> Size? {
+  count = try word.to_int()
+  if count >= 1 { Size.of(count) } else { none }
+}
+
+fn Draft.add_consumer(edit self, words: [Str]) {
+  [name, _, ..] = words else fail Directive.consumer.misused()
+  add_name(edit @names.consumers, name)
+  var topics = List<TopicId>()
+  for topic in words[1..] { topics.push_unique(look_up(@names.topics, topic, "topic")) }
+  @roster.subscriptions.push(topics)
+}
+
+fn add_name(edit names: List<Text>, name: Str) {
+  if name.char_list().any(char => char.is_unsafe_to_print()) {
+    fail Problem { message: "a name can't have control characters" }
+  }
+
+  if names.has(name) { fail Problem { message: "'{name}' is listed twice" } }
+  names.push(name)
+}
+
+fn look_up(names: [Text], name: Str, kind: Str) -> Size {
+  names.find(name) else fail Problem { message: "no {kind} named '{name}' is listed above" }
+}
+
+fn Draft.add_steps(edit self, words: [Str]) {
+  [when, what, ..] = words else fail Directive.at.misused()
+  moment = read_time(when)
+  if @script.last() is some(last) and moment < last.time {
+    fail Problem { message: "{when} is earlier than the step above it" }
+  }
+
+  if what == "network" {
+    @script.push(Step { time: moment, action: :network(read_conditions(words[2..])) })
+    return
+  }
+
+  verb = Verb.from_name(what) else fail Directive.at.misused()
+  if words.size == 2 { fail Directive.at.misused() }
+  for name in words[2..] {
+    consumer = look_up(@names.consumers, name, "consumer")
+    match verb {
+      :join => if not @running.add(consumer) {
+        fail Problem { message: "{name} is already running" }
+      }
+      :leave | :crash => if not @running.swap_remove(consumer) {
+        fail Problem { message: "{name} isn't running" }
+      }
+      :cut | :heal => {}
+    }
+
+    @script.push(Step { time: moment, action: :consumer(verb, consumer) })
+  }
+}
+
+fn read_conditions(words: [Str]) -> Conditions {
+  var conditions = Conditions {}, seen = Set<Text>()
+  for pair in words.chunks(2) {
+    [key, value] = pair else fail Directive.network.misused()
+    if not seen.add(key) { fail Problem { message: "{key} is set twice" } }
+    match key {
+      "loss" => conditions.loss = read_percent(value)
+      "duplicates" => conditions.duplicates = read_percent(value)
+      "delay" => conditions.delay = read_delay(value)
+      else => fail Directive.network.misused()
+    }
+  }
+
+  conditions
+}
+
+fn read_percent(word: Str) -> Percent {
+  if word.strip_suffix("%") is some(digits)
+      and digits.to_int() is some(number)
+      and Percent.of(number) is some(percent) {
+    return percent
+  }
+
+  fail Problem { message: "'{word}' isn't a whole percentage from 0% to 100%" }
+}
+
+fn read_delay(word: Str) -> Delay {
+  (low, high) = word.cut_text("..")
+  least = read_time(low)
+  most = read_time(high else low)
+  if most < least {
+    fail Problem { message: "the delay {word} ends before it begins" }
+  }
+
+  Delay { least, most }
+}
+
+fn read_time(word: Str) -> Time {
+  if time.parse_duration(word) is some(length) and length >= 0s and length.micros() % 1000 == 0 {
+    return length
+  }
+
+  fail Problem { message: "'{word}' isn't a time in whole milliseconds, such as 250ms, 1.5s or 2m" }
+}
+
+fn read_interval(word: Str) -> Interval {
+  Interval.of(read_time(word)) else fail Problem { message: "this time has to be more than 0" }
+}
+
+fn Draft.finish(self) -> (Scenario, Names) {
+  end = @end else fail Problem { message: "the scenario needs an end, such as: end 30s" }
+  if @script.last() is some(last) and last.time >= end {
+    fail Problem { message: "the step at {last.time} isn't before the end, at {end}" }
+  }
+
+  // Otherwise every lease would run out before it could be renewed.
+  if @timing.timeout <= @timing.heartbeat {
+    fail Problem {
+      message: "the timeout, {@timing.timeout}, has to be longer than the heartbeat, {@timing.heartbeat}",
+    }
+  }
+
+  (
+    Scenario {
+      roster: @roster,
+      timing: @timing,
+      conditions: @conditions,
+      seed: @seed,
+      script: @script,
+      end,
+    },
+    @names,
+  )
+}

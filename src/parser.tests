@@ -1,0 +1,80 @@
+const whole = """
+  # Every kind of line.
+  topic orders 2
+  topic refunds 1   # a comment
+
+  consumer ann refunds orders
+  consumer bob orders
+  network delay 1ms..1s duplicates 3% loss 100%
+  heartbeat 1s
+  timeout 1m
+  pace 0.25s
+  seed -7
+  at 0s join ann bob
+  at 2s network delay 0ms
+  at 2s crash bob
+  end 1h
+  """
+
+test "every kind of line is read" {
+  (scenario, names) = parse(each(whole, "\u{feff}" + whole.replace("\n", "\r\n")))
+  expect names == Names { topics: ["orders", "refunds"], consumers: ["ann", "bob"] }
+  expect scenario == Scenario {
+    roster: Roster { topic_count: 2, topic_of: [0, 0, 1], subscriptions: [[1, 0], [0]] },
+    timing: Timing { heartbeat: 1s, timeout: 1m, pace: 250ms },
+    conditions: Conditions { loss: 100, duplicates: 3, delay: Delay { least: 1ms, most: 1s } },
+    seed: -7,
+    script: [
+      Step { time: 0s, action: :consumer(:join, 0) },
+      Step { time: 0s, action: :consumer(:join, 1) },
+      Step { time: 2s, action: :network(Conditions { delay: Delay { least: 0s, most: 0s } }) },
+      Step { time: 2s, action: :consumer(:crash, 1) },
+    ],
+    end: 1h,
+  }
+}
+
+// Returns what's wrong with these lines, when they follow two good ones.
+fn mistake_in(lines: Str) -> Text {
+  _ = parse("topic t 1\nconsumer a t\n{lines}") catch mistake {
+    return "{mistake.line else 0}: {mistake.message}"
+  }
+
+  "nothing"
+}
+
+test mistake_in {
+  "end 1s"                      => "nothing"
+  "topic t 2"                   => "3: 't' is listed twice"
+  "topic u"                     => "3: expected topic NAME PARTITIONS"
+  "topic u 0"                   => "3: '0' isn't a number of partitions"
+  "topic u 9223372036854775807" => "3: '9223372036854775807' isn't a number of partitions"
+  "topic \u{1b}[m 1"            => "3: a name can't have control characters"
+  "consumer b"                  => "3: expected consumer NAME TOPIC..."
+  "consumer b u"                => "3: no topic named 'u' is listed above"
+  "at 1s join b"                => "3: no consumer named 'b' is listed above"
+  "at 1s join a a"              => "3: a is already running"
+  "at 1s join a\nat 1s leave a\nat 2s crash a" => "5: a isn't running"
+  "at 2s join a\nat 1s crash a" => "4: 1s is earlier than the step above it"
+  "at -1s join a"               => "3: '-1s' isn't a time in whole milliseconds, such as 250ms, 1.5s or 2m"
+  "pace 1.5ms"                  => "3: '1.5ms' isn't a time in whole milliseconds, such as 250ms, 1.5s or 2m"
+  "pace 0s"                     => "3: this time has to be more than 0"
+  "seed 1\nseed 1"              => "4: seed is set twice"
+  "network loss 101%"           => "3: '101%' isn't a whole percentage from 0% to 100%"
+  "network loss 1% loss 2%"     => "3: loss is set twice"
+  "network loss"                => "3: expected network [loss N%] [duplicates N%] [delay TIME..TIME]"
+  "network delay 2s..1s"        => "3: the delay 2s..1s ends before it begins"
+  ""                            => "0: the scenario needs an end, such as: end 30s"
+  "at 1s join a\nend 1s"        => "0: the step at 1s isn't before the end, at 1s"
+  "heartbeat 3s\nend 1s"        => "0: the timeout, 3s, has to be longer than the heartbeat, 3s"
+}
+
+test "a damaged file is read or refused, and never panics" (position: u16, new_byte: u8?) {
+  var input = copy whole.bytes
+  index = Int(position) % input.size
+  if new_byte is some(byte) { input[index] = byte } else { input.truncate(index) }
+  _ = parse(input.utf8_lossy()) catch mistake {
+    expect not mistake.message.is_empty()
+    return
+  }
+}
