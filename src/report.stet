@@ -1,0 +1,130 @@
+// Runs a scenario, and writes up what happened.
+import unicode
+import ./events { Cause }
+import ./labels { Labels, seconds }
+import ./scenario { Names, Scenario }
+import ./simulation { Simulation }
+import ./tally { Tally }
+import ./timeline { Timeline }
+
+pub fn run(scenario: Scenario, names: Names) -> Text {
+  labels = Labels(scenario.roster, names)
+  var simulation = Simulation(scenario)
+  var story = Timeline(labels)
+  var tally = Tally(labels.partitions.size)
+  while simulation.advance() is some(events) {
+    for event in events {
+      story.add(simulation.now, event)
+      if event is :partition(change) { tally.add(simulation.now, change) }
+    }
+  }
+
+  sections: List<Text> = [
+    "Seed {scenario.seed}. The network starts with {timeline.describe(scenario.conditions)}.\n",
+    "Timeline\n{story.text()}",
+    pauses(tally, labels),
+    rereads(tally, labels),
+    final_state(simulation, tally, labels, scenario.end),
+    totals(simulation, tally, story),
+  ]
+
+  sections.join("\n")
+}
+
+fn section(
+  title: Str,
+  take header: List<Text>,
+  alignments: [unicode.Align],
+  take rows: List<List<Text>>,
+) -> Text {
+  if rows.is_empty() { return "{title}\n  none\n" }
+  rows.insert(0, header)
+  var text = "{title}\n"
+  for line in unicode.format_table(rows, alignments).lines() { text.add("  {line}\n") }
+  text
+}
+
+table cause_phrase(cause: Cause) -> Str {
+  :released    => "released it"
+  :lease_ended => "ran out of lease"
+  :left        => "left"
+  :crashed     => "crashed"
+}
+
+fn pauses(tally: Tally, labels: Labels) -> Text {
+  rows = tally.pauses.map(pause => {
+    (length, reader) = if pause.resumed is some(resumed) {
+      (seconds(resumed.time - pause.from), labels.consumers[resumed.reader])
+    } else {
+      ("to the end", labels.consumer_or_nobody(none))
+    }
+
+    row: List<Text> = [
+      labels.partitions[pause.partition],
+      seconds(pause.from),
+      length,
+      "{labels.consumers[pause.last_reader]} {cause_phrase(pause.cause)}",
+      reader,
+    ]
+    row
+  })
+
+  section(
+    "Pauses",
+    ["partition", "from", "for", "because", "next reader"],
+    [:left, :right, :right],
+    rows,
+  )
+}
+
+fn rereads(tally: Tally, labels: Labels) -> Text {
+  rows: List<List<Text>> = tally.rereads.map(reread => [
+    labels.partitions[reread.partition],
+    seconds(reread.from),
+    labels.consumers[reread.reader],
+    if reread.first == reread.last {
+      "#{reread.first}"
+    } else {
+      "#{reread.first} to #{reread.last}"
+    },
+  ])
+
+  section("Reread messages", ["partition", "from", "by", "messages"], [:left, :right], rows)
+}
+
+fn final_state(simulation: Simulation, tally: Tally, labels: Labels, end: Duration) -> Text {
+  var rows = List<List<Text>>()
+  for partition, record in simulation.coordinator.partitions {
+    log = tally.logs[partition]
+    rows.push([
+      labels.partitions[partition],
+      labels.consumer_or_nobody(record.owner),
+      labels.consumer_or_nobody(log.reader),
+      "#{record.saved}",
+      "#{log.read_up_to}",
+    ])
+  }
+
+  section(
+    "At the end, {seconds(end)}",
+    ["partition", "owner", "reader", "saved", "first unread"],
+    [:left, :left, :left, :right, :right],
+    rows,
+  )
+}
+
+fn totals(simulation: Simulation, tally: Tally, story: Timeline) -> Text {
+  assignments = story.assignment_count.with_noun("assignment", "assignments")
+  moves = story.move_count.with_noun("move", "moves")
+  messages = tally.logs.sum(log => log.read_up_to).with_noun("message", "messages")
+  reread_count =
+    tally.rereads.sum(reread => reread.last - reread.first + 1).with_noun("reread", "rereads")
+  traffic = simulation.network.traffic
+  """
+    Totals
+      {assignments}, {moves}, {tally.pauses.size.with_noun("pause", "pauses")}
+      {messages} read, {reread_count}
+      {traffic.sent.with_noun("packet", "packets")} sent, {traffic.lost.with_commas()} lost, {traffic.duplicated.with_commas()} duplicated
+
+    """
+}
