@@ -146,6 +146,15 @@ pub fn Consumer.receive(edit self, reply: Reply, now: Time, edit events: List<Ev
     }
   }
 
+  // Nothing is read again under the epoch that it was released in.
+  claim every partition, was in old @holdings {
+    if was.state is :released
+        and @holdings.get(partition) is some(holding)
+        and holding.epoch == was.epoch {
+      holding.state is :released
+    }
+  }
+
   // This drops duplicates, overtaken replies and replies to an earlier incarnation.
   if reply.stamp <= @newest_answered { return }
   @newest_answered = reply.stamp

@@ -40,6 +40,8 @@ pub fn Coordinator.new(roster: Roster, timing: Timing) -> Coordinator {
 }
 
 pub fn Coordinator.members(self) -> List<ConsumerId> {
+  claim every consumer, deadline in @deadlines { result.has(consumer) == (deadline is not none) }
+
   var members = List<ConsumerId>()
   for consumer, deadline in @deadlines {
     if deadline is not none { members.push(consumer) }
@@ -51,7 +53,8 @@ pub fn Coordinator.members(self) -> List<ConsumerId> {
 // Drops the members that have been silent too long, and makes a new plan if the group has changed.
 // Planning here, and not at each heartbeat, lets members that join together share one rebalance.
 pub fn Coordinator.tick(edit self, now: Time, edit events: List<Event>) {
-  // An unchanged group keeps its plan.
+  // The plan is for the present members, and an unchanged group keeps the one that it has.
+  claim @plan.members == @members()
   claim if @members() == old @plan.members { @plan == old @plan }
 
   // No position changes, and a partition is only taken from an owner whose time is up.
@@ -139,6 +142,13 @@ pub fn Coordinator.receive(
         and heartbeat.progress.get(partition) is some(progress)
         and progress.epoch == was.epoch
         and progress.position == @partitions[partition].saved)
+  }
+
+  // A partition is only granted to the consumer that the plan names, and under a new epoch.
+  claim every partition, was in old @partitions {
+    if @partitions[partition].owner is some(owner) and was.owner != owner {
+      @plan.owners[partition] == owner and @partitions[partition].epoch > was.epoch
+    }
   }
 
   // Nothing is taken from another consumer.
@@ -241,7 +251,9 @@ fn grant_free(
   require planned.size == partitions.size
   claim every partition, was in old partitions {
     if was.owner is none and planned[partition] == consumer {
-      partitions[partition].owner == consumer and partitions[partition].saved == was.saved
+      partitions[partition].owner == consumer
+        and partitions[partition].saved == was.saved
+        and partitions[partition].epoch > was.epoch
     } else {
       partitions[partition] == was
     }
