@@ -13,3 +13,17 @@
 5. No two consumers read a partition at once: it's withdrawn before it's granted.
 6. A rebalance never stops me reading a partition that stays mine.
 7. Once the group and the network are calm, every partition that a member subscribes to is being read, and the load is as even as it can be.
+
+## Other rules
+- Every partition's log starts at #0 and never runs out. A consumer reads one message from each of its partitions at every `pace`, however many it has.
+- A member's load is its number of partitions, of all topics together.
+- The coordinator drops silent members and makes its plan once per `heartbeat`, so changes within one interval share a rebalance.
+- A consumer that crashes and joins again before it's dropped gets the same partitions back, from their saved positions. That's no change to the group.
+- A consumer whose lease ran out, but that wasn't dropped, carries on where it stopped and rereads nothing.
+- A partition whose subscribers have all gone keeps its saved position until one joins.
+- A pause is a time when nobody reads a partition after somebody has. The wait for its first reader isn't one.
+- A move is a partition that one assignment gives to one member and the next gives to another.
+- A refused save is reported only if it differs from the saved position.
+- A cut lasts until `heal`, even through a crash and a new join. Cutting a cut link, or healing a whole one, does nothing.
+- A scenario is refused if it uses a name before listing it, lists a name or a setting twice, joins a consumer that's running, crashes or leaves one that isn't, has a step out of order or not before `end`, or has a `timeout` no longer than its `heartbeat`. Times are whole milliseconds.
+- There's no limit on a scenario's size, and one that doesn't fit in memory exits with 102.
