@@ -20,6 +20,7 @@
 - The coordinator drops silent members and makes its plan once per `heartbeat`, so changes within one interval share a rebalance.
 - A consumer that crashes and joins again before it's dropped gets the same partitions back, from their saved positions. That's no change to the group.
 - A consumer whose lease ran out, but that wasn't dropped, carries on where it stopped and rereads nothing.
+- If a later assignment calls a move off after the owner has released the partition, the owner gets it back after a short pause.
 - A partition whose subscribers have all gone keeps its saved position until one joins.
 - A pause is a time when nobody reads a partition after somebody has. The wait for its first reader isn't one.
 - A move is a partition that one assignment gives to one member and the next gives to another.

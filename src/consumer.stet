@@ -138,6 +138,8 @@ pub fn Consumer.receive(edit self, reply: Reply, now: Time, edit events: List<Ev
     }
   }
 
+  claim if not is_heeded { @holdings == old @holdings }
+
   // Nothing is read that has been withdrawn or is no longer granted.
   claim if is_heeded {
     every partition, holding in @holdings {

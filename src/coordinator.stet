@@ -26,6 +26,12 @@ pub type Coordinator {
   claim every partition, record in @partitions {
     if record.owner is some(consumer) { @roster.may_read(consumer, partition) }
   }
+  // The plan leaves a partition out only if none of its members subscribes to it.
+  claim every partition, planned in @plan.owners {
+    if planned is none {
+      every member in @plan.members { not @roster.may_read(member, partition) }
+    }
+  }
 
 pub fn Coordinator.new(roster: Roster, timing: Timing) -> Coordinator {
   Coordinator {
@@ -135,12 +141,13 @@ pub fn Coordinator.receive(
       )
     }
 
-  // A position changes only to what its present owner reports under the present epoch.
+  // A position only goes up, to what its present owner reports under the present epoch.
   claim every partition, was in old @partitions {
     @partitions[partition].saved == was.saved
       or (was.owner == sender
         and heartbeat.progress.get(partition) is some(progress)
         and progress.epoch == was.epoch
+        and was.saved < progress.position
         and progress.position == @partitions[partition].saved)
   }
 
