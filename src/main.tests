@@ -103,6 +103,40 @@ test "a partition that nobody takes over is paused to the end" with scenarios {
   })
 }
 
+test "the report of a quick restart, and then a cut that outlasts the timeout" with scenarios {
+  input = """
+    topic t 1
+    consumer ann t
+    consumer bob t
+    network delay 10ms
+    at 0s join ann bob
+    at 1150ms crash ann
+    at 1500ms join ann
+    at 2250ms cut ann
+    at 8s heal ann
+    at 9s network loss 5%
+    end 10s
+    """
+
+  with_tool(() => {
+    lines = run_command("", input: input).stdout.lines().map(line => line.words().list().join(" "))
+    for expected in [
+      "bob (idle)",
+      "1.510s coordinator sees that ann has restarted",
+      "2.250s * ann is cut off",
+      "5.000s ann runs out of lease and stops: t/0 at #39",
+      "8.000s * ann is reconnected",
+      "8.010s coordinator refuses to save for former owner ann: t/0 at #39",
+      "9.000s * the network now has loss 5%, duplicates 0%, delay 5ms..20ms",
+      "t/0 5.000s 0.520s ann ran out of lease bob",
+      "t/0 1.600s ann #5",
+      "t/0 5.600s bob #10 to #38",
+    ] {
+      expect lines.has(expected)
+    }
+  })
+}
+
 test "each exit code" with scenarios {
   with_tool(() => {
     expect run_command("", input: "\nat 1s join ann") == CommandResult {

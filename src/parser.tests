@@ -69,6 +69,10 @@ test mistake_in {
   "heartbeat 3s\nend 1s"        => "0: the timeout, 3s, has to be longer than the heartbeat, 3s"
 }
 
+test "a step needs a time, a known verb and a consumer" {
+  expect mistake_in(each("at 1s", "at 1s join", "at 1s dance a")).starts_with("3: expected at TIME")
+}
+
 test "a damaged file is read or refused, and never panics" (position: u16, new_byte: u8?) {
   var input = copy whole.bytes
   index = Int(position) % input.size
