@@ -26,6 +26,10 @@ pub type Coordinator {
   claim every partition, record in @partitions {
     if record.owner is some(consumer) { @roster.may_read(consumer, partition) }
   }
+  // Only a member owns anything, so every owner has a deadline by which it has to be heard.
+  claim every record in @partitions {
+    if record.owner is some(owner) { owner < @deadlines.size and @deadlines[owner] is not none }
+  }
   // The plan leaves a partition out only if none of its members subscribes to it.
   claim every partition, planned in @plan.owners {
     if planned is none {
@@ -48,6 +52,10 @@ pub fn Coordinator.new(roster: Roster, timing: Timing) -> Coordinator {
 pub fn Coordinator.members(self) -> List<ConsumerId> {
   claim every consumer, deadline in @deadlines { result.has(consumer) == (deadline is not none) }
 
+  // Their order is fixed, so the same group always gives the same list.
+  claim every index in 1..result.size { result[index - 1] < result[index] }
+  claim every member in result { member < @deadlines.size }
+
   var members = List<ConsumerId>()
   for consumer, deadline in @deadlines {
     if deadline is not none { members.push(consumer) }
@@ -59,18 +67,36 @@ pub fn Coordinator.members(self) -> List<ConsumerId> {
 // Drops the members that have been silent too long, and makes a new plan if the group has changed.
 // Planning here, and not at each heartbeat, lets members that join together share one rebalance.
 pub fn Coordinator.tick(edit self, now: Time, edit events: List<Event>) {
+  // It drops just the members whose time is up. The others keep their deadlines.
+  claim @deadlines.size == (old @deadlines).size
+  claim every consumer, was in old @deadlines {
+    @deadlines[consumer] == if is_overdue(old @deadlines, consumer, now) { none } else { was }
+  }
+
   // The plan is for the present members, and an unchanged group keeps the one that it has.
   claim @plan.members == @members()
   claim if @members() == old @plan.members { @plan == old @plan }
 
-  // No position changes, and a partition is only taken from an owner whose time is up.
+  // No position changes, and a partition is freed just when its owner's time is up.
   claim every partition, was in old @partitions {
-    @partitions[partition].saved == was.saved
-      and (@partitions[partition] == was
-        or (@partitions[partition].owner is none
-          and was.owner is some(owner)
-          and is_overdue(old @deadlines, owner, now)))
+    if was.owner is some(owner) and is_overdue(old @deadlines, owner, now) {
+      @partitions[partition].owner is none
+        and @partitions[partition].saved == was.saved
+        and @partitions[partition].epoch == was.epoch
+    } else {
+      @partitions[partition] == was
+    }
   }
+
+  // A group in which nobody has come, gone or fallen silent isn't disturbed at all.
+  claim if (old self).members() == old @plan.members
+      and (every deadline in old @deadlines {
+        if deadline is some(time) { now < time }
+      }) {
+    @plan == old @plan and @partitions == old @partitions and events.size == (old events).size
+  }
+
+  claim @next_tick == now + @timing.heartbeat
 
   @next_tick = now + @timing.heartbeat
   for consumer in 0..@deadlines.size {

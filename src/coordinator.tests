@@ -113,3 +113,21 @@ test "a withdrawal is called off if the newcomer leaves first" {
   bench.tick_after(500ms)
   expect bench.beat(ann) == [(0, Grant { epoch: 1, saved: 0 }), (1, Grant { epoch: 1, saved: 0 })]
 }
+
+test "in a large group, only the one silent member is dropped, and there's one new plan" {
+  roster = Roster { topic_count: 1, topic_of: [0, 0], subscriptions: List.filled(12, [0]) }
+  var bench = Bench { coordinator: Coordinator(roster, Timing { timeout: 3s }) }
+  silent = each(0..12)
+  bench.beat(silent)
+  for _ in 0..10 {
+    for consumer in 0..12 {
+      if consumer != silent { bench.beat(consumer) }
+    }
+
+    bench.tick_after(500ms)
+    expect bench.coordinator.members().size == if bench.now < 3s { 12 } else { 11 }
+  }
+
+  expect not bench.coordinator.members().has(silent)
+  expect bench.events.count(event => event is :assigned(_)) == 2
+}
