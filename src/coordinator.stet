@@ -4,7 +4,7 @@ import ./assignor
 import ./events { Assignment, Event, Membership, PartitionEvent }
 import ./ids { ConsumerId, PartitionId }
 import ./ownership { Ownership }
-import ./protocol { Grant, Heartbeat, Reply, Stamp, Time, Timing }
+import ./protocol { Epoch, Grant, Heartbeat, Reply, Stamp, Time, Timing }
 import ./roster { Roster }
 
 pub type Coordinator {
@@ -152,9 +152,18 @@ pub fn Coordinator.receive(
   edit events: List<Event>,
 ) -> Reply? {
   spec sender = heartbeat.sender
+  spec is_restart =
+    old @newest_stamps[sender] is some(newest) and newest.incarnation != heartbeat.stamp.incarnation
   claim @plan == old @plan
   claim (result is none)
     == (old @newest_stamps[sender] is some(newest) and heartbeat.stamp <= newest)
+
+  // A stale heartbeat changes nothing, and any other makes itself and those before it stale.
+  claim if result is none {
+    self == old self
+  } else {
+    @newest_stamps == (old @newest_stamps).with_item_at(sender, heartbeat.stamp)
+  }
 
   // Only the sender's deadline changes, and it gets a whole timeout.
   claim @deadlines
@@ -177,6 +186,33 @@ pub fn Coordinator.receive(
         and progress.position == @partitions[partition].saved)
   }
 
+  // What the present owner reports is saved, even as it releases the partition or leaves.
+  claim if result is not none {
+    every partition, was in old @partitions {
+      if was.owner == sender
+          and heartbeat.progress.get(partition) is some(progress)
+          and progress.epoch == was.epoch {
+        @partitions[partition].saved == max(was.saved, progress.position)
+      }
+    }
+  }
+
+  // A partition that's free, or that the sender gives up by releasing it, leaving or restarting, is
+  // the sender's under a new epoch if it's staying and the plan says so. Otherwise it's left free.
+  claim if result is not none {
+    every partition, was in old @partitions {
+      if was.owner is none
+          or (was.owner == sender
+            and (is_restart or heartbeat.is_leaving or releases(heartbeat, partition, was.epoch))) {
+        if @plan.owners[partition] == sender and not heartbeat.is_leaving {
+          @partitions[partition].owner == sender and @partitions[partition].epoch > was.epoch
+        } else {
+          @partitions[partition].owner is none and @partitions[partition].epoch == was.epoch
+        }
+      }
+    }
+  }
+
   // A partition is only granted to the consumer that the plan names, and under a new epoch.
   claim every partition, was in old @partitions {
     if @partitions[partition].owner is some(owner) and was.owner != owner {
@@ -190,10 +226,9 @@ pub fn Coordinator.receive(
   }
 
   // The sender keeps what it owns, unless it releases it, leaves or has restarted.
-  claim if not heartbeat.is_leaving
-      and old @newest_stamps[sender]?.incarnation == heartbeat.stamp.incarnation {
+  claim if not heartbeat.is_leaving and not is_restart {
     every partition, was in old @partitions {
-      if was.owner == sender and heartbeat.progress.get(partition)?.is_released != true {
+      if was.owner == sender and not releases(heartbeat, partition, was.epoch) {
         @partitions[partition].owner == sender and @partitions[partition].epoch == was.epoch
       }
     }
@@ -232,6 +267,12 @@ pub fn Coordinator.receive(
     is_farewell: heartbeat.is_leaving,
     grants: grants_of(@partitions, @plan.owners, consumer),
   }
+}
+
+spec fn releases(heartbeat: Heartbeat, partition: PartitionId, epoch: Epoch) -> Bool {
+  heartbeat.progress.get(partition) is some(progress)
+    and progress.epoch == epoch
+    and progress.is_released
 }
 
 table membership_change(is_member: Bool, has_restarted: Bool, is_leaving: Bool) -> Membership? {

@@ -95,6 +95,20 @@ test "a quick restart gets the same partitions back, with no new plan" {
   expect bench.events.count(event => event is :assigned(_)) == 1
 }
 
+test "after a restart, nothing from before it is saved" {
+  var bench = ann_owns_both()
+  delayed = bench.heartbeat(ann, [(0, Progress { epoch: 1, position: 9 })])
+  _ = bench.deliver(Heartbeat {
+    ..bench.heartbeat(ann),
+    stamp: Stamp { incarnation: 2, sequence: 1 },
+  })
+
+  expect bench.deliver(delayed) is none
+  expect bench.deliver(Heartbeat { ..delayed, stamp: Stamp { incarnation: 2, sequence: 2 } })
+    is not none
+  expect bench.coordinator.partitions[0].saved == 0
+}
+
 test "a delayed heartbeat doesn't bring back a member that left" {
   var bench = ann_owns_both()
   delayed = bench.heartbeat(ann)
