@@ -47,6 +47,51 @@ pub fn Consumer.next_tick(self) -> Time {
 
 // Reads a message from each partition if that's due, and returns a heartbeat if one is due.
 pub fn Consumer.tick(edit self, now: Time, edit events: List<Event>) -> Heartbeat? {
+  spec has_lapsed = old @lease_end is some(end) and end <= now
+  spec is_read_due = now >= old @next_read
+
+  // Under a live lease it moves on by just one message, and only where it's reading. Once the lease
+  // is over it reads nothing.
+  claim every partition, _ in @holdings { (old @holdings).has(partition) }
+  claim every partition, was in old @holdings {
+    @holdings.get(partition) is some(holding)
+      and holding.epoch == was.epoch
+      and holding.state == (if was.state is :reading and has_lapsed { :waiting } else { was.state })
+      and holding.position
+        == was.position + (if holding.state is :reading and is_read_due { 1 } else { 0 })
+  }
+
+  // It passes over no message without reading it, and reads no other.
+  claim every partition, was in old @holdings {
+    if @holdings.get(partition)?.position != was.position {
+      events.has(:partition(PartitionEvent {
+        kind: :consumed,
+        partition,
+        consumer: @id,
+        position: was.position,
+      }))
+    }
+  }
+
+  claim (old events).is_prefix_of(events)
+  claim every index in (old events).size..events.size {
+    if events[index] is :partition(change) and change.kind is :consumed {
+      change.consumer == @id
+        and (old @holdings).get(change.partition)?.position == change.position
+        and @holdings.get(change.partition) is some(holding)
+        and holding.state is :reading
+        and holding.position == change.position + 1
+    }
+  }
+
+  // A heartbeat goes out whenever one is due, and reports exactly where each partition has got to.
+  claim (result is none) == (now < old @next_heartbeat)
+  claim if result is some(heartbeat) {
+    heartbeat.sender == @id
+      and heartbeat.is_leaving == (@phase is not :running)
+      and reports(heartbeat.progress, @holdings)
+  }
+
   @check_lease(now, edit events)
   if now >= @next_read {
     @next_read = now + @timing.pace
@@ -78,6 +123,16 @@ pub fn Consumer.tick(edit self, now: Time, edit events: List<Event>) -> Heartbea
     is_leaving: @phase is not :running,
     progress: Map.of_pairs(progress),
   }
+}
+
+spec fn reports(progress: Map<PartitionId, Progress>, holdings: Map<PartitionId, Holding>) -> Bool {
+  (every partition, _ in holdings { progress.has(partition) })
+    and every partition, reported in progress {
+      holdings.get(partition) is some(holding)
+        and reported.epoch == holding.epoch
+        and reported.position == holding.position
+        and reported.is_released == (holding.state is :released)
+    }
 }
 
 fn Consumer.check_lease(edit self, now: Time, edit events: List<Event>) {
