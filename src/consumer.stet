@@ -16,6 +16,13 @@ pub type Consumer {
   pub readonly phase: Phase = :running,
   pub readonly holdings: Map<PartitionId, Holding> = Map(),
 }
+  // It only reads while it's running and has a lease.
+  claim every _, holding in @holdings {
+    if holding.state is :reading { @phase is :running and @lease_end is not none }
+  }
+  claim every method { @id == old @id and @timing == old @timing }
+  // Only a reply can give it a lease, or lengthen one.
+  claim every method except [receive] { @lease_end is none or @lease_end == old @lease_end }
 
 pub type Phase = running | leaving | gone
 
@@ -41,6 +48,8 @@ pub fn Consumer.new(id: ConsumerId, incarnation: Size, timing: Timing, now: Time
 
 // Returns when `tick` next has something to do.
 pub fn Consumer.next_tick(self) -> Time {
+  claim if @lease_end is some(end) { result <= end }
+
   next = min(@next_heartbeat, @next_read)
   if @lease_end is some(end) { min(next, end) } else { next }
 }
@@ -49,6 +58,8 @@ pub fn Consumer.next_tick(self) -> Time {
 pub fn Consumer.tick(edit self, now: Time, edit events: List<Event>) -> Heartbeat? {
   spec has_lapsed = old @lease_end is some(end) and end <= now
   spec is_read_due = now >= old @next_read
+
+  claim @lease_end == if has_lapsed { none } else { old @lease_end }
 
   // Under a live lease it moves on by just one message, and only where it's reading. Once the lease
   // is over it reads nothing.
@@ -90,6 +101,11 @@ pub fn Consumer.tick(edit self, now: Time, edit events: List<Event>) -> Heartbea
     heartbeat.sender == @id
       and heartbeat.is_leaving == (@phase is not :running)
       and reports(heartbeat.progress, @holdings)
+  }
+
+  // A lease is counted from this time, so it mustn't be later than the real one.
+  claim if result is some(heartbeat) {
+    heartbeat.sent_at == now and heartbeat.stamp == @newest_sent and @newest_sent > old @newest_sent
   }
 
   @check_lease(now, edit events)
@@ -137,8 +153,8 @@ spec fn reports(progress: Map<PartitionId, Progress>, holdings: Map<PartitionId,
 
 fn Consumer.check_lease(edit self, now: Time, edit events: List<Event>) {
   if @lease_end is some(end) and end <= now {
-    @lease_end = none
     @stop_all(:waiting, :lease_ended, edit events)
+    @lease_end = none
   }
 }
 
@@ -169,6 +185,30 @@ pub fn Consumer.crash(edit self, edit events: List<Event>) {
 
 pub fn Consumer.receive(edit self, reply: Reply, now: Time, edit events: List<Event>) {
   spec is_heeded = old @phase is :running and reply.stamp > old @newest_answered
+  spec offered_end = reply.sent_at + old @timing.timeout
+
+  // The lease runs from when the heartbeat was sent, however long its reply took.
+  claim if is_heeded and now < offered_end {
+    @lease_end == offered_end
+  } else {
+    @lease_end is none or @lease_end == old @lease_end
+  }
+
+  // It takes up every grant, and reads all that it hasn't released, unless the reply came too late.
+  claim if is_heeded {
+    every partition, grant in reply.grants {
+      @holdings.get(partition) is some(holding)
+        and holding.epoch == grant.epoch
+        and holding.state
+          == if grant.is_withdrawn or (old self).has_released(partition, grant.epoch) {
+            :released
+          } else if now < offered_end {
+            :reading
+          } else {
+            :waiting
+          }
+    }
+  }
 
   // A grant that's new to this consumer starts exactly at the saved position that came with it.
   claim every partition, holding in @holdings {
@@ -182,7 +222,7 @@ pub fn Consumer.receive(edit self, reply: Reply, now: Time, edit events: List<Ev
   }
 
   // Whatever else changes, a partition that's still granted is still being read.
-  claim if is_heeded and now < reply.sent_at + @timing.timeout {
+  claim if is_heeded and now < offered_end {
     every partition, was in old @holdings {
       if was.state is :reading
           and reply.grants.get(partition) is some(grant)
@@ -249,6 +289,12 @@ pub fn Consumer.receive(edit self, reply: Reply, now: Time, edit events: List<Ev
   }
 
   @holdings = holdings
+}
+
+spec fn Consumer.has_released(self, partition: PartitionId, epoch: Epoch) -> Bool {
+  @holdings.get(partition) is some(holding)
+    and holding.epoch == epoch
+    and holding.state is :released
 }
 
 // What was read under an earlier epoch doesn't count, since it may never have been saved.

@@ -73,6 +73,17 @@ test "reading stops when the lease ends, and carries on in place under the same 
   expect bench.consumer.holdings.get(1) == Holding { epoch: 3, position: 15, state: :reading }
 }
 
+test "a slow reply's lease still ends one timeout after its heartbeat was sent" {
+  var bench = reading_two()
+  slow = reply_to(bench.last_sent(), [(0, first)])
+  bench.run_until(each(600ms, 2s, 3499ms))
+  bench.deliver(slow)
+  bench.run_until(3499ms)
+  expect bench.consumer.holdings.get(0)?.state == :reading
+  bench.run_until(3500ms)
+  expect bench.consumer.holdings.get(0)?.state == :waiting
+}
+
 test "a reply that took a whole timeout gives no lease" {
   var bench = reading_two()
   slow = reply_to(bench.last_sent(), [(0, first)])

@@ -19,6 +19,7 @@ pub type Coordinator {
   deadlines: List<Time?>,
 }
   claim @partitions.size == @roster.topic_of.size and @plan.owners.size == @partitions.size
+  claim every method { @roster == old @roster and @timing == old @timing }
   // A partition is only ever planned for, or owned by, a consumer that subscribes to its topic.
   claim every partition, planned in @plan.owners {
     if planned is some(consumer) { @roster.may_read(consumer, partition) }
@@ -238,6 +239,18 @@ pub fn Coordinator.receive(
   // what the plan gives to someone else.
   claim if result is some(reply) {
     reply.recipient == sender and lists_owned(reply.grants, @partitions, @plan.owners, sender)
+  }
+
+  // The reply carries the heartbeat's own stamp and time, which the sender's lease is counted from.
+  claim if result is some(reply) {
+    reply.stamp == heartbeat.stamp
+      and reply.sent_at == heartbeat.sent_at
+      and reply.is_farewell == heartbeat.is_leaving
+  }
+
+  // So that lease never outlasts the time for which the coordinator keeps the sender's partitions.
+  claim if result is some(reply) and not reply.is_farewell and heartbeat.sent_at <= now {
+    @deadlines[sender] is some(deadline) and reply.sent_at + @timing.timeout <= deadline
   }
 
   consumer = heartbeat.sender

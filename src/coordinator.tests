@@ -81,6 +81,15 @@ test "a silent member is dropped at its deadline, and can't save afterward" {
     == :partition(PartitionEvent { kind: :refused, partition: 0, consumer: ann, position: 30 })
 }
 
+test "a slow heartbeat's reply has the time that it was sent, but its deadline runs from arrival" {
+  var bench = ann_owns_both()
+  slow = bench.heartbeat(ann)
+  bench.tick_after(2s)
+  expect bench.deliver(slow)?.sent_at == 500ms
+  bench.tick_after(2999ms)
+  expect bench.coordinator.members() == [ann]
+}
+
 test "a quick restart gets the same partitions back, with no new plan" {
   var bench = ann_owns_both()
   reply = bench.deliver(Heartbeat {
