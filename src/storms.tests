@@ -8,8 +8,13 @@ import ./roster { Roster }
 import ./scenario { Scenario, Step, Verb }
 import ./simulation { Simulation }
 
-const consumers: List<ConsumerId> = [0, 1, 2, 3]
-const topics: List<Size> = [0, 1, 2]
+// A small group fights over each partition, and a large one has long chains of moves.
+table Scale | consumers: Size | topics: Size | most_partitions: Size | interest: F64 {
+  small     | 4               | 3            | 8                     | 0.7
+  large     | 16              | 8            | 60                    | 0.3
+}
+
+fn up_to(count: Size) -> List<Size> { List.filled_by(count, index => index) }
 
 // The storm is over by `calm_from`. The wait after it outlasts the slowest packet and a timeout.
 const calm_from = 20s
@@ -25,7 +30,7 @@ fn random_conditions(edit rng: random.Rng) -> Conditions {
 }
 
 // Times fall on a coarse grid, so that steps, heartbeats and deadlines often tie.
-fn random_script(edit rng: random.Rng) -> List<Step> {
+fn random_script(edit rng: random.Rng, consumers: [ConsumerId]) -> List<Step> {
   var script = List<Step>(), time = 0s, running = Set<ConsumerId>()
   while time < calm_from {
     id = rng.below(consumers.size)
@@ -38,7 +43,8 @@ fn random_script(edit rng: random.Rng) -> List<Step> {
       script.push(Step { time, action: :network(random_conditions(edit rng)) })
     }
 
-    time += [0s, 100ms, 500ms, 1s, 3s][rng.below(5)]
+    // Each consumer acts about as often, however many there are.
+    if rng.below(consumers.size) < 4 { time += [0s, 100ms, 500ms, 1s, 3s][rng.below(5)] }
   }
 
   script.push(Step { time: calm_from, action: :network(Conditions {}) })
@@ -49,13 +55,15 @@ fn random_script(edit rng: random.Rng) -> List<Step> {
   script
 }
 
-fn random_scenario(seed: Int) -> Scenario {
+fn random_scenario(seed: Int, scale: Scale) -> Scenario {
   var rng = random.new(seed)
+  consumers = up_to(scale.consumers)
+  topics = up_to(scale.topics)
   Scenario {
     roster: Roster {
       topic_count: topics.size,
-      topic_of: List.filled_by(rng.between(1, 8), _ => rng.below(topics.size)),
-      subscriptions: consumers.map(_ => topics.filter(_ => rng.chance(0.7))),
+      topic_of: List.filled_by(rng.between(1, scale.most_partitions), _ => rng.below(topics.size)),
+      subscriptions: consumers.map(_ => topics.filter(_ => rng.chance(scale.interest))),
     },
     timing: Timing {
       heartbeat: [200ms, 500ms][rng.below(2)],
@@ -64,7 +72,7 @@ fn random_scenario(seed: Int) -> Scenario {
     },
     conditions: random_conditions(edit rng),
     seed,
-    script: random_script(edit rng),
+    script: random_script(edit rng, consumers),
     end: settled_from + 3s,
   }
 }
@@ -120,6 +128,7 @@ fn Watch.see(edit self, event: PartitionEvent, roster: Roster) {
 // Rule 7. A more even load may need a chain of moves, so this follows every chain from each member.
 fn expect_settled(scenario: Scenario, watches: [Watch]) {
   roster = scenario.roster
+  consumers = up_to(roster.subscriptions.size)
   members = consumers.filter(id => {
     last = scenario.script.last_where(
       step => step.action is :consumer(:join | :leave | :crash, who) and who == id
@@ -186,12 +195,14 @@ fn check_run(scenario: Scenario) -> List<Kind> {
 }
 
 test "every rule holds through a storm, and the group settles after it" (seed: u32) {
-  _ = check_run(random_scenario(seed))
+  _ = check_run(random_scenario(seed, :small))
 }
+
+test "the same holds for a large group" (seed: u32) { _ = check_run(random_scenario(seed, :large)) }
 
 test "the storms reach every kind of event" {
   var kinds = List<Kind>()
-  for seed in 0..20 { kinds += check_run(random_scenario(seed)) }
+  for seed in 0..20 { kinds += check_run(random_scenario(seed, :small)) }
   expect kinds.has(:withdrawn) and kinds.has(:refused)
   expect Cause.all.all(cause => kinds.has(:stopped(cause)))
 }
