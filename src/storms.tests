@@ -82,7 +82,8 @@ type Watch {
   owner: ConsumerId? = none,
   is_reassigned: Bool = false,  // Since the grant, some assignment has named another consumer.
   is_being_read: Bool = false,
-  reached: Int? = none,  // Where the present owner has got to, once it has begun.
+  is_given_up: Bool = false,  // Since the grant, the owner has released it, left or crashed.
+  reached: Int? = none,       // Where the present owner has got to, once it has begun.
   saved: Int = 0,
   read_up_to: Int = 0,
 }
@@ -102,11 +103,13 @@ fn Watch.see(edit self, event: PartitionEvent, roster: Roster) {
       @see_saved(event.position)
       @owner = event.consumer
       @is_reassigned = false
+      @is_given_up = false
       @reached = none
     }
     :started => {
       expect @owner == event.consumer and not @is_being_read  // Rule 5
-      expect event.position == (@reached else @saved)         // Rule 3
+      expect not @is_given_up  // Rule 5, since word of it may reach the coordinator at any time.
+      expect event.position == (@reached else @saved)  // Rule 3
       @is_being_read = true
       @reached = event.position
     }
@@ -120,6 +123,7 @@ fn Watch.see(edit self, event: PartitionEvent, roster: Roster) {
       expect @owner == event.consumer and @is_being_read
       expect cause != :released or @is_reassigned  // Rule 6
       @is_being_read = false
+      @is_given_up = cause != :lease_ended
     }
     :withdrawn | :refused => {}
   }
@@ -158,9 +162,14 @@ fn expect_settled(scenario: Scenario, watches: [Watch]) {
   }
 }
 
-// Returns the kinds of event that the run had.
-fn check_run(scenario: Scenario) -> List<Kind> {
-  var simulation = Simulation(scenario), kinds = List<Kind>(), has_group_changed = false
+// What runs have reached, to show that their checks had something to find.
+type Reach {
+  kinds: List<Kind> = [],
+  has_called_off_a_release: Bool = false,  // The plan gave it back before the release had arrived.
+}
+
+fn check_run(scenario: Scenario, edit reach: Reach) {
+  var simulation = Simulation(scenario), has_group_changed = false
   var watches = List.filled(scenario.roster.topic_of.size, Watch {})
   while simulation.advance() is some(events) {
     for event in events {
@@ -175,11 +184,18 @@ fn check_run(scenario: Scenario) -> List<Kind> {
           has_group_changed = false
           for partition, edit watch in watches {
             if assignment.owners[partition] != watch.owner { watch.is_reassigned = true }
+            if watch.owner is some(owner)
+                and assignment.owners[partition] == owner
+                and simulation.consumers[owner] is some(consumer)
+                and consumer.phase is :running
+                and consumer.holdings.get(partition)?.state == :released {
+              reach.has_called_off_a_release = true
+            }
           }
         }
         :partition(change) => {
           watches[change.partition].see(change, scenario.roster)
-          kinds.push_unique(change.kind)
+          reach.kinds.push_unique(change.kind)
         }
       }
     }
@@ -191,18 +207,23 @@ fn check_run(scenario: Scenario) -> List<Kind> {
   }
 
   expect_settled(scenario, watches)
-  kinds
 }
 
 test "every rule holds through a storm, and the group settles after it" (seed: u32) {
-  _ = check_run(random_scenario(seed, :small))
+  var reach = Reach {}
+  check_run(random_scenario(seed, :small), edit reach)
 }
 
-test "the same holds for a large group" (seed: u32) { _ = check_run(random_scenario(seed, :large)) }
+test "the same holds for a large group" (seed: u32) {
+  var reach = Reach {}
+  check_run(random_scenario(seed, :large), edit reach)
+}
 
 test "the storms reach every kind of event" {
-  var kinds = List<Kind>()
-  for seed in 0..20 { kinds += check_run(random_scenario(seed, :small)) }
-  expect kinds.has(:withdrawn) and kinds.has(:refused)
-  expect Cause.all.all(cause => kinds.has(:stopped(cause)))
+  var reach = Reach {}
+  scale = each(Scale.all)
+  for seed in 0..20 { check_run(random_scenario(seed, scale), edit reach) }
+  expect reach.kinds.has(:withdrawn) and reach.kinds.has(:refused)
+  expect Cause.all.all(cause => reach.kinds.has(:stopped(cause)))
+  expect reach.has_called_off_a_release
 }
