@@ -4,8 +4,14 @@ import ./quotas { Supply }
 import ./roster { Roster }
 
 // Shares the partitions out as evenly as the members' subscriptions allow, and subject to that,
-// leaves as many as possible with their `previous` owners. Both lists of owners are by partition.
-pub fn assign(roster: Roster, members: [ConsumerId], previous: [ConsumerId?]) -> List<ConsumerId?> {
+// leaves as many as possible where the `previous` plan put them. If it put one with a consumer who
+// has gone, a tie goes to the `present` owner. All the lists of owners are by partition.
+pub fn assign(
+  roster: Roster,
+  members: [ConsumerId],
+  previous: [ConsumerId?],
+  present: [ConsumerId?],
+) -> List<ConsumerId?> {
   claim result.size == roster.topic_of.size
 
   // A partition goes only to a member that subscribes to its topic.
@@ -23,23 +29,23 @@ pub fn assign(roster: Roster, members: [ConsumerId], previous: [ConsumerId?]) ->
   }
 
   subscribers = subscribers_by_topic(roster, members)
-  var room = quotas.balance(supplies(roster, subscribers, previous), roster.subscriptions.size)
+  holders = eligible(roster, subscribers, previous)
+  var stranded = eligible(roster, subscribers, present)
+  for partition, holder in holders {
+    if holder is not none { stranded[partition] = none }
+  }
+
+  var room =
+    quotas.balance(supplies(roster, subscribers, holders, stranded), roster.subscriptions.size)
 
   // Every partition that can stay has to be counted before any other is dealt.
-  var stays = List<Bool>()
-  for partition, topic in roster.topic_of {
-    if previous[partition] is some(owner) and room[topic][owner] > 0 {
-      room[topic][owner] -= 1
-      stays.push(true)
-    } else {
-      stays.push(false)
-    }
-  }
+  var keepers: List<ConsumerId?> = List.filled(roster.topic_of.size, none)
+  keep_while_room(roster, holders, edit room, edit keepers)
+  keep_while_room(roster, stranded, edit room, edit keepers)
 
   var owners = List<ConsumerId?>()
   for partition, topic in roster.topic_of {
-    keeper = if stays[partition] { previous[partition] } else { none }
-    owners.push(deal(subscribers[topic], keeper, edit room[topic]))
+    owners.push(deal(subscribers[topic], keepers[partition], edit room[topic]))
   }
 
   owners
@@ -51,23 +57,50 @@ fn subscribers_by_topic(roster: Roster, members: [ConsumerId]) -> List<List<Cons
   })
 }
 
+// Leaves out each owner that isn't a member who subscribes to the partition's topic.
+fn eligible(
+  roster: Roster,
+  subscribers: [List<ConsumerId>],
+  owners: [ConsumerId?],
+) -> List<ConsumerId?> {
+  List.filled_by(roster.topic_of.size, partition => {
+    owner = try owners[partition]
+    if subscribers[roster.topic_of[partition]].has(owner) { owner } else { none }
+  })
+}
+
 fn supplies(
   roster: Roster,
   subscribers: [List<ConsumerId>],
-  previous: [ConsumerId?],
+  holders: [ConsumerId?],
+  stranded: [ConsumerId?],
 ) -> List<Supply> {
+  zeros: List<Size> = List.filled(roster.subscriptions.size, 0)
   var by_topic = subscribers.map(each => {
-    Supply { size: 0, subscribers: each, held: List.filled(roster.subscriptions.size, 0) }
+    Supply { size: 0, subscribers: each, held: zeros, stranded: zeros }
   })
 
   for partition, topic in roster.topic_of {
     by_topic[topic].size += 1
-    if previous[partition] is some(owner) and subscribers[topic].has(owner) {
-      by_topic[topic].held[owner] += 1
-    }
+    if holders[partition] is some(owner) { by_topic[topic].held[owner] += 1 }
+    if stranded[partition] is some(owner) { by_topic[topic].stranded[owner] += 1 }
   }
 
   by_topic
+}
+
+fn keep_while_room(
+  roster: Roster,
+  owners: [ConsumerId?],
+  edit room: [List<Size>],
+  edit keepers: [ConsumerId?],
+) {
+  for partition, topic in roster.topic_of {
+    if owners[partition] is some(owner) and room[topic][owner] > 0 {
+      room[topic][owner] -= 1
+      keepers[partition] = owner
+    }
+  }
 }
 
 // Picks one partition's owner: its keeper if it has one, or else a subscriber with room left.

@@ -1,4 +1,5 @@
 import random
+import ./best_plan
 
 fn one_topic(partition_count: Size, consumer_count: Size) -> Roster {
   Roster {
@@ -8,20 +9,30 @@ fn one_topic(partition_count: Size, consumer_count: Size) -> Roster {
   }
 }
 
+// Plans again once the last plan has been carried out.
+fn reassign(roster: Roster, members: [ConsumerId], owners: [ConsumerId?]) -> List<ConsumerId?> {
+  assign(roster, members, owners, owners)
+}
+
 test "a newcomer takes one partition from each busy member" {
-  expect assign(one_topic(6, 3), [0, 1, 2], [0, 0, 0, 1, 1, 1]) == [0, 0, 2, 1, 1, 2]
+  expect reassign(one_topic(6, 3), [0, 1, 2], [0, 0, 0, 1, 1, 1]) == [0, 0, 2, 1, 1, 2]
 }
 
 test "only a departed member's partitions move" {
-  expect assign(one_topic(6, 3), [0, 2], [0, 1, 2, 0, 1, 2]) == [0, 0, 2, 0, 2, 2]
+  expect reassign(one_topic(6, 3), [0, 2], [0, 1, 2, 0, 1, 2]) == [0, 0, 2, 0, 2, 2]
 }
 
 test "with more members than partitions, a newcomer stays idle" {
-  expect assign(one_topic(2, 3), [0, 1, 2], [2, 1]) == [2, 1]
+  expect reassign(one_topic(2, 3), [0, 1, 2], [2, 1]) == [2, 1]
 }
 
 test "an empty group gets nothing" {
-  expect assign(one_topic(2, 1), [], [0, none]) == [none, none]
+  expect reassign(one_topic(2, 1), [], [0, none]) == [none, none]
+}
+
+test "a partition on its way to a member who has gone stays, unless that would move another" {
+  expect assign(one_topic(3, 3), [0, 1], [2, 0, 1], [1, 0, 1]) == [1, 0, 1]
+  expect assign(one_topic(2, 3), [0, 1], [2, 0], [0, 0]) == [1, 0]
 }
 
 // The loads from largest to smallest, and then the number of moves. Less is better.
@@ -33,6 +44,24 @@ fn cost(owners: [ConsumerId?], members: [ConsumerId], previous: [ConsumerId?]) -
   }
 
   (loads, moves)
+}
+
+// Counts the partitions that can't stay where the last plan put them, and leave their owners too.
+fn uprooted(
+  roster: Roster,
+  members: [ConsumerId],
+  previous: [ConsumerId?],
+  present: [ConsumerId?],
+  owners: [ConsumerId?],
+) -> Int {
+  var count = 0
+  for partition, topic in roster.topic_of {
+    could_stay =
+      previous[partition] is some(id) and members.has(id) and roster.subscriptions[id].has(topic)
+    if not could_stay and owners[partition] != present[partition] { count += 1 }
+  }
+
+  count
 }
 
 fn every_assignment(roster: Roster, members: [ConsumerId]) -> List<List<ConsumerId?>> {
@@ -63,12 +92,22 @@ test "no assignment is more even, or as even with fewer moves" (seed: u32) {
 
     members = consumers.filter(_ => rng.chance(0.8))
     previous = roster.topic_of.map(_ => consumers.get(rng.below(consumers.size + 1)))
+    present = roster.topic_of.map(_ => consumers.get(rng.below(consumers.size + 1)))
 
-    owners = assign(roster, members, previous)
+    owners = assign(roster, members, previous, present)
     candidates = every_assignment(roster, members)
     expect candidates.has(owners)
-    expect cost(owners, members, previous)
-      == candidates.map(candidate => cost(candidate, members, previous)).min()
-    expect assign(roster, members, owners) == owners
+    least = candidates.map(candidate => cost(candidate, members, previous)).min()
+    expect cost(owners, members, previous) == least
+    ties = candidates.filter(candidate => cost(candidate, members, previous) == least)
+    expect uprooted(roster, members, previous, present, owners)
+      == ties.map(tie => uprooted(roster, members, previous, present, tie)).min()
+    expect assign(roster, members, owners, present) == owners
+
+    // The judge of larger plans has to agree, about bad plans too.
+    for candidate in [owners] + List.filled_by(20, _ => candidates[rng.below(candidates.size)]) {
+      expect best_plan.is_best(roster, members, previous, candidate)
+        == (cost(candidate, members, previous) == least)
+    }
   }
 }

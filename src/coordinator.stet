@@ -117,17 +117,8 @@ spec fn is_overdue(deadlines: [Time?], consumer: ConsumerId, now: Time) -> Bool 
 }
 
 fn Coordinator.replan(edit self, members: [ConsumerId], edit events: List<Event>) {
-  // A partition that was on its way to a member who has now gone may as well stay with its owner.
-  previous = List.filled_by(@partitions.size, partition => {
-    planned = @plan.owners[partition]
-    if planned is some(consumer) and members.has(consumer) {
-      planned
-    } else {
-      @partitions[partition].owner
-    }
-  })
-
-  plan = Assignment { members, owners: assignor.assign(@roster, members, previous) }
+  present = @partitions.map(record => record.owner)
+  plan = Assignment { members, owners: assignor.assign(@roster, members, @plan.owners, present) }
   events.push(:assigned(plan))
   for partition, record in @partitions {
     if record.owner is some(owner)

@@ -2,6 +2,7 @@ import ./protocol { Progress }
 
 const ann = 0
 const bob = 1
+const cy = 2
 
 // A coordinator of two partitions, with a clock and a stamp for whoever speaks next.
 type Bench {
@@ -126,6 +127,22 @@ test "a delayed heartbeat doesn't bring back a member that left" {
   expect bench.deliver(each(delayed, goodbye)) is none
   expect bench.coordinator.members() == []
   expect bench.coordinator.partitions.all(record => record.owner is none)
+}
+
+test "when a newcomer is replaced, only the partition that was on its way to it moves" {
+  roster = Roster { topic_count: 2, topic_of: [0, 1], subscriptions: [[0, 1], [1], [0, 1]] }
+  var bench = Bench { coordinator: Coordinator(roster, Timing {}) }
+  bench.beat(ann)
+  bench.tick_after(500ms)
+  bench.beat(ann)
+  bench.beat(bob)
+  bench.tick_after(500ms)
+  expect bench.coordinator.plan.owners == [ann, bob]
+
+  _ = bench.deliver(Heartbeat { ..bench.heartbeat(bob), is_leaving: true })
+  bench.beat(cy)
+  bench.tick_after(500ms)
+  expect bench.coordinator.plan.owners == [ann, cy]
 }
 
 test "a withdrawal is called off if the newcomer leaves first" {

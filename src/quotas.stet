@@ -10,18 +10,26 @@ import ./ids { ConsumerId, TopicId }
 pub data Supply {
   size: Size,
   subscribers: List<ConsumerId>,
-  held: List<Size>,  // How many each consumer has now. Only subscribers have any.
+  held: List<Size>,  // How many the last plan gave each consumer. Only subscribers have any.
+  // How many each still owns that were on their way to a member who has gone. Those count as moves
+  // wherever they go, so keeping them in place only breaks a tie.
+  stranded: List<Size>,
 }
+
+fn Supply.in_place(self, consumer: ConsumerId) -> Size { @held[consumer] + @stranded[consumer] }
 
 // Returns the quotas by topic, and then by consumer. A topic's quotas add up to its size, unless it
 // has no subscribers.
 pub fn balance(supplies: [Supply], consumer_count: Size) -> List<List<Size>> {
   var draft = Draft {
-    quotas: supplies.map(supply => supply.held),
+    quotas: supplies.map(
+      supply => List.filled_by(consumer_count, consumer => supply.in_place(consumer))
+    ),
     loads: List.filled_by(
       consumer_count,
-      consumer => supplies.sum(supply => supply.held[consumer]),
+      consumer => supplies.sum(supply => supply.in_place(consumer)),
     ),
+    move_cost: 1 + supplies.sum(supply => supply.stranded.sum()),
   }
 
   for topic, supply in supplies { draft.share_out_unheld(topic, supply) }
@@ -34,42 +42,55 @@ pub fn balance(supplies: [Supply], consumer_count: Size) -> List<List<Size>> {
   draft.quotas
 }
 
-type Draft { quotas: List<List<Size>>, loads: List<Int> }
+type Draft {
+  quotas: List<List<Size>>,
+  loads: List<Int>,
+  move_cost: Int,  // A stranded partition costs 1 to take away, and this outweighs them all.
+}
+
+// Returns what it costs to lower a consumer's quota from `quota`, or saves to raise it to that.
+fn Draft.cost_of_giving(self, supply: Supply, consumer: ConsumerId, quota: Int) -> Int {
+  if quota <= supply.held[consumer] { return @move_cost }
+  if quota <= supply.in_place(consumer) { 1 } else { 0 }
+}
 
 // A way for a consumer to get one more partition. The chain's source ends up with one fewer, and
 // everyone in between swaps one for another.
 type Chain {
   source_load: Int,
-  moves: Int = 0,  // This is negative if the chain mostly undoes earlier moves.
+  cost: Int = 0,  // This is negative if the chain mostly undoes earlier moves.
   last_link: Link? = none,
 }
 
 type Link { topic: TopicId, giver: ConsumerId }
 
 fn Chain.is_better_than(self, other: Chain) -> Bool {
-  (-@source_load, @moves) < (-other.source_load, other.moves)
+  (-@source_load, @cost) < (-other.source_load, other.cost)
 }
 
 // Any subscriber would do, since chains mend the result, but the idlest leaves them least to mend.
 fn Draft.share_out_unheld(edit self, topic: TopicId, supply: Supply) {
-  for _ in supply.held.sum()..supply.size {
+  for _ in @quotas[topic].sum()..supply.size {
     idlest = supply.subscribers.min_by(consumer => @loads[consumer]) else return
     @quotas[topic][idlest] += 1
     @loads[idlest] += 1
   }
 }
 
-// Finds each consumer's best chain, by Bellman-Ford. That ends because no cycle of swaps saves a
-// move, which is true at the start, and stays true as long as only best chains are followed.
+// Finds each consumer's best chain, by Bellman-Ford. That ends because no cycle of swaps lowers the
+// cost, which is true at the start, and stays true as long as only best chains are followed.
 fn Draft.best_chains(self, supplies: [Supply]) -> List<Chain> {
   var chains = @loads.map(load => Chain { source_load: load }), has_improved = true
+  var offers: List<Chain?> = List.filled(supplies.size, none)  // by topic, the last that was made
   while has_improved {
     has_improved = false
     for topic, supply in supplies {
       offer = @best_offer(topic, supply, chains) else continue
+      if offers[topic] is some(last) and not offer.is_better_than(last) { continue }
+      offers[topic] = offer
       for taker in supply.subscribers {
-        is_taking_back = @quotas[topic][taker] < supply.held[taker]
-        chain = Chain { ..offer, moves: offer.moves - if is_taking_back { 1 } else { 0 } }
+        saving = @cost_of_giving(supply, taker, @quotas[topic][taker] + 1)
+        chain = Chain { ..offer, cost: offer.cost - saving }
         if chain.is_better_than(chains[taker]) {
           chains[taker] = chain
           has_improved = true
@@ -87,10 +108,9 @@ fn Draft.best_offer(self, topic: TopicId, supply: Supply, chains: [Chain]) -> Ch
   for giver in supply.subscribers {
     quota = @quotas[topic][giver]
     if quota == 0 { continue }
-    is_giving_its_own = quota <= supply.held[giver]
     offer = Chain {
       source_load: chains[giver].source_load,
-      moves: chains[giver].moves + if is_giving_its_own { 1 } else { 0 },
+      cost: chains[giver].cost + @cost_of_giving(supply, giver, quota),
       last_link: Link { topic, giver },
     }
 
@@ -105,8 +125,8 @@ fn Draft.best_offer(self, topic: TopicId, supply: Supply, chains: [Chain]) -> Ch
 fn Draft.best_receiver(self, chains: [Chain]) -> ConsumerId? {
   var best: ConsumerId? = none, best_gain = (0, 0)
   for consumer, chain in chains {
-    // Across a gap of 1, the two loads just trade places, which only helps if it saves moves.
-    gain = (chain.source_load - @loads[consumer] - 1, -chain.moves)
+    // Across a gap of 1, the two loads just trade places, which only helps if it lowers the cost.
+    gain = (chain.source_load - @loads[consumer] - 1, -chain.cost)
     if gain > best_gain {
       best = consumer
       best_gain = gain

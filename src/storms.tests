@@ -1,5 +1,6 @@
 // Checks the rules in NOTES.md from outside, after every step of random runs on bad networks.
 import random
+import ./best_plan
 import ./events { Cause, Kind, PartitionEvent }
 import ./ids { ConsumerId }
 import ./network { Conditions, Delay }
@@ -171,6 +172,7 @@ type Reach {
 fn check_run(scenario: Scenario, edit reach: Reach) {
   var simulation = Simulation(scenario), has_group_changed = false
   var watches = List.filled(scenario.roster.topic_of.size, Watch {})
+  var planned = simulation.coordinator.plan.owners
   while simulation.advance() is some(events) {
     for event in events {
       // Rule 2, once the storm is over.
@@ -182,6 +184,8 @@ fn check_run(scenario: Scenario, edit reach: Reach) {
         :assigned(assignment) => {
           expect has_group_changed  // Rule 2
           has_group_changed = false
+          expect best_plan.is_best(scenario.roster, assignment.members, planned, assignment.owners)
+          planned = assignment.owners
           for partition, edit watch in watches {
             if assignment.owners[partition] != watch.owner { watch.is_reassigned = true }
             if watch.owner is some(owner)

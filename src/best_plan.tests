@@ -1,0 +1,54 @@
+// Judges a plan of any size, without the assignor's help. assignor.tests checks that this agrees
+// with trying every possible plan.
+import ./ids { ConsumerId }
+import ./roster { Roster }
+
+// Returns whether no plan is more even than `owners`, or as even with fewer moves from `previous`.
+// If one were, some chain or ring of members could improve this one by each passing a partition on.
+pub fn is_best(
+  roster: Roster,
+  members: [ConsumerId],
+  previous: [ConsumerId?],
+  owners: [ConsumerId?],
+) -> Bool {
+  // The fewest extra moves by which one consumer can pass a partition's worth of load to another.
+  count = roster.subscriptions.size
+  var costs: List<List<Int?>> = List.filled(count, List.filled(count, none))
+  for partition, owner in owners {
+    giver = owner else continue
+    for taker in members {
+      if not roster.subscriptions[taker].has(roster.topic_of[partition]) { continue }
+      cost = moves(previous[partition], taker) - moves(previous[partition], giver)
+      lower(edit costs[giver][taker], cost)
+    }
+  }
+
+  for middle in members {
+    for giver in members {
+      for taker in members {
+        if costs[giver][middle] is some(first) and costs[middle][taker] is some(second) {
+          lower(edit costs[giver][taker], first + second)
+        }
+      }
+    }
+
+    if members.any(member => costs[member][member] is some(ring) and ring < 0) { return false }
+  }
+
+  loads = List.filled_by(count, consumer => owners.count(owner => owner == consumer))
+  for giver in members {
+    for taker in members {
+      cost = costs[giver][taker] else continue
+      gap = loads[giver] - loads[taker]
+      if gap > 1 or (gap == 1 and cost < 0) { return false }
+    }
+  }
+
+  true
+}
+
+fn moves(previous: ConsumerId?, owner: ConsumerId) -> Int {
+  if previous == owner { 0 } else { 1 }
+}
+
+fn lower(edit least: Int?, cost: Int) { least = min(least else cost, cost) }
