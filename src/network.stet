@@ -24,6 +24,23 @@ fn Packet.link(self) -> ConsumerId {
 
 pub data Traffic { sent: Size = 0, lost: Size = 0, duplicated: Size = 0 }
 
+// All that was ever sent, for proofs. It doesn't exist when the program runs.
+pub spec data History { heartbeats: List<Heartbeat> = [], replies: List<Reply> = [] }
+
+pub spec fn History.has(self, packet: Packet) -> Bool {
+  match packet {
+    :heartbeat(heartbeat) => any sent in @heartbeats { identical(sent, heartbeat) }
+    :reply(reply) => any sent in @replies { identical(sent, reply) }
+  }
+}
+
+pub spec fn History.plus(self, packet: Packet) -> History {
+  match packet {
+    :heartbeat(heartbeat) => History { ..self, heartbeats: @heartbeats + [heartbeat] }
+    :reply(reply) => History { ..self, replies: @replies + [reply] }
+  }
+}
+
 pub type Network {
   pub conditions: Conditions,
   pub readonly traffic: Traffic = Traffic {},
@@ -31,7 +48,10 @@ pub type Network {
   cut_links: Set<ConsumerId> = Set(),
   in_flight: Heap<Flight> = Heap(),
   flight_count: Size = 0,
+  pub readonly history: ProofOnly<History> = proof_only(History {}),
 }
+  claim every flight in @in_flight.items() { @history.has(flight.packet) }
+  claim every method except [send] { identical(@history, old @history) }
 
 // The number keeps packets that arrive together in the order that they were sent.
 type Flight { arrival: Time, number: Size, packet: Packet }
@@ -48,6 +68,9 @@ pub fn Network.cut(edit self, link: ConsumerId) { @cut_links.add(link) }
 pub fn Network.heal(edit self, link: ConsumerId) { @cut_links.swap_remove(link) }
 
 pub fn Network.send(edit self, take packet: Packet, now: Time) {
+  claim identical(@history, (old @history).plus(old packet))
+
+  @history = proof_only(@history.plus(packet))
   @traffic.sent += 1
   if @cut_links.has(packet.link()) or @happens(@conditions.loss) {
     @traffic.lost += 1
@@ -65,6 +88,8 @@ pub fn Network.send(edit self, take packet: Packet, now: Time) {
 fn Network.happens(edit self, chance: Percent) -> Bool { @rng.below(100) < chance }
 
 fn Network.launch(edit self, take packet: Packet, now: Time) {
+  proved require @history.has(packet)
+
   delay = Duration.from_ms(@rng.between(@conditions.delay.least.ms(), @conditions.delay.most.ms()))
   @in_flight.push(Flight { arrival: now + delay, number: @flight_count, packet }, lands_first)
   @flight_count += 1
@@ -74,6 +99,9 @@ pub fn Network.next_arrival(self) -> Time? { @in_flight.peek()?.arrival }
 
 // Returns the next packet that has arrived by now.
 pub fn Network.receive(edit self, now: Time) -> Packet? {
+  // The network never invents or alters a packet.
+  claim if result is some(packet) { @history.has(packet) }
+
   while @next_arrival() is some(arrival) and arrival <= now {
     flight = try @in_flight.pop(lands_first)
     if not @cut_links.has(flight.packet.link()) { return flight.packet }
