@@ -14,7 +14,7 @@ pub type Coordinator {
   pub readonly plan: Assignment,
   pub readonly next_tick: Time,
   // By consumer. This outlasts membership, so that a delayed heartbeat can't undo a later one.
-  newest_stamps: List<Stamp?>,
+  pub readonly newest_stamps: List<Stamp?>,
   // By consumer, and none for one that isn't a member.
   deadlines: List<Time?>,
 }

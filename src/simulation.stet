@@ -1,10 +1,11 @@
 // Runs the coordinator and the consumers through a scenario. They meet only through the network.
+import ./agreement
 import ./consumer { Consumer }
 import ./coordinator { Coordinator }
 import ./events { Event }
 import ./ids { ConsumerId }
 import ./network { Network }
-import ./protocol { Time }
+import ./protocol { Heartbeat, Reply, Time }
 import ./scenario { Action, Scenario }
 
 pub type Simulation {
@@ -16,6 +17,9 @@ pub type Simulation {
   // By consumer, and none for one that has no process.
   pub readonly consumers: List<Consumer?>,
 }
+  claim agreement.remembers(@coordinator, @network.history.replies)
+  claim agreement.repeats_standing_grants(@coordinator, @network.history.replies)
+  claim agreement.revives_no_grant(@network.history.replies)
 
 pub fn Simulation.new(scenario: Scenario) -> Simulation {
   Simulation {
@@ -40,16 +44,9 @@ pub fn Simulation.advance(edit self) -> List<Event>? {
   }
 
   // Consumers go first, so that a lease that ends just as its member expires is seen to end first.
-  for edit slot in @consumers {
-    if edit slot is some(consumer) and consumer.next_tick() <= @now {
-      if consumer.tick(@now, edit events) is some(heartbeat) {
-        @network.send(:heartbeat(heartbeat), @now)
-      }
-    }
-  }
-
-  @deliver_packets(edit events)
-  if @coordinator.next_tick <= @now { @coordinator.tick(@now, edit events) }
+  for id in 0..@consumers.size { @tick_consumer(id, edit events) }
+  while @deliver_packet(edit events) {}
+  if @coordinator.next_tick <= @now { @tick_coordinator(edit events) }
   events
 }
 
@@ -89,18 +86,35 @@ fn Simulation.kill(edit self, id: ConsumerId, edit events: List<Event>) {
   @consumers[id] = none
 }
 
-fn Simulation.deliver_packets(edit self, edit events: List<Event>) {
-  while @network.receive(@now) is some(packet) {
-    match packet {
-      :heartbeat(heartbeat) => {
-        reply = @coordinator.receive(heartbeat, @now, edit events) else continue
-        @network.send(:reply(reply), @now)
-      }
-      :reply(reply) => {
-        edit consumer = @consumers[reply.recipient] else continue
-        consumer.receive(reply, @now, edit events)
-        if consumer.phase is :gone { @consumers[reply.recipient] = none }
-      }
-    }
+fn Simulation.tick_consumer(edit self, id: ConsumerId, edit events: List<Event>) {
+  edit consumer = @consumers[id] else return
+  if consumer.next_tick() > @now { return }
+  heartbeat = consumer.tick(@now, edit events) else return
+  @network.send(:heartbeat(heartbeat), @now)
+}
+
+fn Simulation.tick_coordinator(edit self, edit events: List<Event>) {
+  @coordinator.tick(@now, edit events)
+}
+
+// Returns false if no more have arrived.
+fn Simulation.deliver_packet(edit self, edit events: List<Event>) -> Bool {
+  packet = @network.receive(@now) else return false
+  match packet {
+    :heartbeat(heartbeat) => @deliver_heartbeat(heartbeat, edit events)
+    :reply(reply) => @deliver_reply(reply, edit events)
   }
+
+  true
+}
+
+fn Simulation.deliver_heartbeat(edit self, heartbeat: Heartbeat, edit events: List<Event>) {
+  reply = @coordinator.receive(heartbeat, @now, edit events) else return
+  @network.send(:reply(reply), @now)
+}
+
+fn Simulation.deliver_reply(edit self, reply: Reply, edit events: List<Event>) {
+  edit consumer = @consumers[reply.recipient] else return
+  consumer.receive(reply, @now, edit events)
+  if consumer.phase is :gone { @consumers[reply.recipient] = none }
 }
