@@ -1,8 +1,10 @@
 // What stays true between the nodes, for the claims on Simulation. None of this runs. It speaks of
 // every packet that was ever sent, so it holds however they're lost, repeated or reordered.
+import ./consumer { Consumer }
 import ./coordinator { Coordinator }
 import ./ids { ConsumerId, PartitionId }
-import ./protocol { Epoch, Reply }
+import ./network { History }
+import ./protocol { Epoch, Heartbeat, Reply, Time }
 
 // Under this epoch, the coordinator has the consumer as the partition's owner.
 pub spec fn owns(
@@ -63,6 +65,137 @@ pub spec fn revives_no_grant(replies: [Reply]) -> Bool {
             grants(second, partition, grant.epoch)
           }
         }
+      }
+    }
+  }
+}
+
+// No packet comes from the future, from a process that hasn't started, or from a later epoch.
+pub spec fn is_past(
+  history: History,
+  coordinator: Coordinator,
+  now: Time,
+  start_count: Size,
+) -> Bool {
+  (every reply in history.replies { reply.sent_at <= now })
+    and (every newest in coordinator.newest_stamps {
+      if newest is some(stamp) { stamp.incarnation <= start_count }
+    })
+    and every heartbeat in history.heartbeats {
+      heartbeat.sent_at <= now
+        and heartbeat.stamp.incarnation <= start_count
+        and every partition, progress in heartbeat.progress {
+          has_begun(coordinator, partition, progress.epoch)
+        }
+    }
+}
+
+spec fn is_from(heartbeat: Heartbeat, consumer: Consumer) -> Bool {
+  heartbeat.sender == consumer.id
+    and heartbeat.stamp.incarnation == consumer.newest_sent.incarnation
+}
+
+pub spec fn would_heed(consumer: Consumer, reply: Reply) -> Bool {
+  consumer.phase is :running
+    and reply.recipient == consumer.id
+    and reply.stamp > consumer.newest_answered
+}
+
+spec fn keeps_until(coordinator: Coordinator, id: ConsumerId, time: Time) -> Bool {
+  id < coordinator.deadlines.size
+    and coordinator.deadlines[id] is some(deadline)
+    and time <= deadline
+}
+
+// No process of this consumer is newer, and it hasn't said goodbye while it's running.
+pub spec fn is_newest(
+  consumer: Consumer,
+  coordinator: Coordinator,
+  heartbeats: [Heartbeat],
+) -> Bool {
+  consumer.id < coordinator.newest_stamps.size
+    and (if coordinator.newest_stamps[consumer.id] is some(newest) {
+      newest.incarnation <= consumer.newest_sent.incarnation
+    })
+    and every heartbeat in heartbeats {
+      (if heartbeat.sender == consumer.id {
+        heartbeat.stamp.incarnation <= consumer.newest_sent.incarnation
+      })
+        and if is_from(heartbeat, consumer) and heartbeat.is_leaving {
+          consumer.phase is not :running
+        }
+    }
+}
+
+// All that it holds was granted by the last reply that it heeded.
+pub spec fn holds_only_grants(consumer: Consumer, replies: [Reply]) -> Bool {
+  every partition, holding in consumer.holdings {
+    any reply in replies {
+      reply.recipient == consumer.id
+        and (consumer.phase is not :running or reply.stamp == consumer.newest_answered)
+        and grants(reply, partition, holding.epoch)
+    }
+  }
+}
+
+// While a grant stands, the consumer stands by whatever it has reported of it.
+pub spec fn stands_by_reports(
+  consumer: Consumer,
+  coordinator: Coordinator,
+  heartbeats: [Heartbeat],
+) -> Bool {
+  every heartbeat in heartbeats {
+    every partition, progress in heartbeat.progress {
+      if is_from(heartbeat, consumer)
+          and owns(coordinator, consumer.id, partition, progress.epoch) {
+        consumer.holdings.get(partition) is some(holding)
+          and holding.epoch == progress.epoch
+          and if progress.is_released { holding.state is :released }
+      }
+    }
+  }
+}
+
+// The coordinator keeps what the consumer is reading for it, at least until its lease ends.
+pub spec fn has_backed_lease(consumer: Consumer, coordinator: Coordinator, now: Time) -> Bool {
+  every partition, holding in consumer.holdings {
+    if holding.state is :reading {
+      owns(coordinator, consumer.id, partition, holding.epoch)
+        and consumer.lease_end is some(end)
+        and keeps_until(coordinator, consumer.id, end)
+        and end <= now + coordinator.timing.timeout
+    }
+  }
+}
+
+// The same would be true if any reply arrived now, except of what the consumer has released.
+pub spec fn has_backed_offers(
+  consumer: Consumer,
+  coordinator: Coordinator,
+  replies: [Reply],
+  now: Time,
+) -> Bool {
+  every reply in replies {
+    every partition, grant in reply.grants {
+      if would_heed(consumer, reply)
+          and now < reply.sent_at + coordinator.timing.timeout
+          and not consumer.has_released(partition, grant.epoch) {
+        owns(coordinator, consumer.id, partition, grant.epoch)
+          and keeps_until(coordinator, consumer.id, reply.sent_at + coordinator.timing.timeout)
+      }
+    }
+  }
+}
+
+// A consumer forgets a release when a reply leaves the partition out. This is why that's safe: no
+// later reply has the grant either.
+pub proof fn forgets_only_ended_grants(consumer: Consumer, reply: Reply, history: History) {
+  require history.has(:reply(reply)), would_heed(consumer, reply)
+  require revives_no_grant(history.replies), holds_only_grants(consumer, history.replies)
+  claim every later in history.replies {
+    every partition, holding in consumer.holdings {
+      if follows(later, reply) and grants(later, partition, holding.epoch) {
+        grants(reply, partition, holding.epoch)
       }
     }
   }

@@ -6,13 +6,13 @@ import ./ids { ConsumerId, PartitionId }
 import ./protocol { Epoch, Grant, Heartbeat, Position, Progress, Reply, Stamp, Time, Timing }
 
 pub type Consumer {
-  id: ConsumerId,
-  timing: Timing,
-  newest_sent: Stamp,
-  newest_answered: Stamp,
+  pub readonly id: ConsumerId,
+  pub readonly timing: Timing,
+  pub readonly newest_sent: Stamp,
+  pub readonly newest_answered: Stamp,
   next_heartbeat: Time,
   next_read: Time,
-  lease_end: Time? = none,
+  pub readonly lease_end: Time? = none,
   pub readonly phase: Phase = :running,
   pub readonly holdings: Map<PartitionId, Holding> = Map(),
 }
@@ -32,6 +32,10 @@ pub type State =
   | waiting  // for a lease
   | reading
   | released  // for good, though it's kept and reported until the coordinator has heard
+
+pub spec fn Consumer.is_reading(self, partition: PartitionId) -> Bool {
+  @holdings.get(partition) is some(holding) and holding.state is :reading
+}
 
 // Each start of the same consumer needs a higher incarnation than the last.
 pub fn Consumer.new(id: ConsumerId, incarnation: Size, timing: Timing, now: Time) -> Consumer {
@@ -233,7 +237,13 @@ pub fn Consumer.receive(edit self, reply: Reply, now: Time, edit events: List<Ev
     }
   }
 
-  claim if not is_heeded { @holdings == old @holdings }
+  claim @newest_sent == old @newest_sent
+  claim @newest_answered
+    == if reply.stamp > old @newest_answered { reply.stamp } else { old @newest_answered }
+  claim (@phase is :running) == (old @phase is :running)
+  claim if not is_heeded {
+    identical(@holdings, old @holdings) and @lease_end == old @lease_end
+  }
 
   // Nothing is read that has been withdrawn or is no longer granted.
   claim if is_heeded {
@@ -291,7 +301,7 @@ pub fn Consumer.receive(edit self, reply: Reply, now: Time, edit events: List<Ev
   @holdings = holdings
 }
 
-spec fn Consumer.has_released(self, partition: PartitionId, epoch: Epoch) -> Bool {
+pub spec fn Consumer.has_released(self, partition: PartitionId, epoch: Epoch) -> Bool {
   @holdings.get(partition) is some(holding)
     and holding.epoch == epoch
     and holding.state is :released

@@ -16,7 +16,7 @@ pub type Coordinator {
   // By consumer. This outlasts membership, so that a delayed heartbeat can't undo a later one.
   pub readonly newest_stamps: List<Stamp?>,
   // By consumer, and none for one that isn't a member.
-  deadlines: List<Time?>,
+  pub readonly deadlines: List<Time?>,
 }
   claim @partitions.size == @roster.topic_of.size and @plan.owners.size == @partitions.size
   claim every method { @roster == old @roster and @timing == old @timing }
@@ -152,7 +152,7 @@ pub fn Coordinator.receive(
 
   // A stale heartbeat changes nothing, and any other makes itself and those before it stale.
   claim if result is none {
-    self == old self
+    identical(self, old self)
   } else {
     @newest_stamps == (old @newest_stamps).with_item_at(sender, heartbeat.stamp)
   }

@@ -3,7 +3,7 @@ import ./agreement
 import ./consumer { Consumer }
 import ./coordinator { Coordinator }
 import ./events { Event }
-import ./ids { ConsumerId }
+import ./ids { ConsumerId, PartitionId }
 import ./network { Network }
 import ./protocol { Heartbeat, Reply, Time }
 import ./scenario { Action, Scenario }
@@ -11,15 +11,57 @@ import ./scenario { Action, Scenario }
 pub type Simulation {
   scenario: Scenario,
   steps_done: Size = 0,
+  start_count: Size = 0,  // This only goes up, like the boot count that a real host would keep.
   pub readonly now: Time = 0s,
   pub readonly coordinator: Coordinator,
   pub readonly network: Network,
   // By consumer, and none for one that has no process.
   pub readonly consumers: List<Consumer?>,
 }
+  // A consumer only reads what the coordinator has it down as owning, so no two read a partition.
+  claim every id, slot in @consumers {
+    if slot is some(consumer) {
+      every partition, holding in consumer.holdings {
+        if holding.state is :reading { agreement.owns(@coordinator, id, partition, holding.epoch) }
+      }
+    }
+  }
+  claim every first, one in @consumers {
+    every second, other in @consumers {
+      every partition: PartitionId {
+        if one is some(a)
+            and other is some(b)
+            and a.is_reading(partition)
+            and b.is_reading(partition) {
+          first == second
+        }
+      }
+    }
+  }
+  // The rest are why.
+  claim @consumers.size == @coordinator.newest_stamps.size
+    and @coordinator.timing == @scenario.timing
+  claim every id, slot in @consumers {
+    if slot is some(consumer) {
+      consumer.id == id
+        and consumer.timing == @coordinator.timing
+        and consumer.newest_answered.incarnation == consumer.newest_sent.incarnation
+        and consumer.newest_sent.incarnation <= @start_count
+    }
+  }
+  claim agreement.is_past(@network.history, @coordinator, @now, @start_count)
   claim agreement.remembers(@coordinator, @network.history.replies)
   claim agreement.repeats_standing_grants(@coordinator, @network.history.replies)
   claim agreement.revives_no_grant(@network.history.replies)
+  claim every slot in @consumers {
+    if slot is some(consumer) {
+      agreement.is_newest(consumer, @coordinator, @network.history.heartbeats)
+        and agreement.holds_only_grants(consumer, @network.history.replies)
+        and agreement.stands_by_reports(consumer, @coordinator, @network.history.heartbeats)
+        and agreement.has_backed_lease(consumer, @coordinator, @now)
+        and agreement.has_backed_offers(consumer, @coordinator, @network.history.replies, @now)
+    }
+  }
 
 pub fn Simulation.new(scenario: Scenario) -> Simulation {
   Simulation {
@@ -35,6 +77,7 @@ pub fn Simulation.new(scenario: Scenario) -> Simulation {
 pub fn Simulation.advance(edit self) -> List<Event>? {
   next = @next_due()
   if next >= @scenario.end { return none }
+  if next < @now { panic("nothing is ever due in the past") }
   @now = next
 
   var events = List<Event>()
@@ -74,9 +117,8 @@ fn Simulation.perform(edit self, action: Action, edit events: List<Event>) {
     :consumer(:join, id) => {
       // The last process may still be waiting for its farewell.
       @kill(id, edit events)
-
-      // The step's number only goes up, like the boot count that a real host would keep.
-      @consumers[id] = Consumer(id, @steps_done, @scenario.timing, @now)
+      @start_count += 1
+      @consumers[id] = Consumer(id, @start_count, @scenario.timing, @now)
     }
   }
 }
@@ -93,7 +135,14 @@ fn Simulation.tick_consumer(edit self, id: ConsumerId, edit events: List<Event>)
   @network.send(:heartbeat(heartbeat), @now)
 }
 
+// A consumer is on time if it has noticed the end of its lease.
+spec fn is_on_time(slot: Consumer?, now: Time) -> Bool {
+  if slot is some(consumer) and consumer.lease_end is some(end) { now < end }
+}
+
 fn Simulation.tick_coordinator(edit self, edit events: List<Event>) {
+  proved require every slot in @consumers { is_on_time(slot, @now) }
+
   @coordinator.tick(@now, edit events)
 }
 
@@ -109,12 +158,21 @@ fn Simulation.deliver_packet(edit self, edit events: List<Event>) -> Bool {
 }
 
 fn Simulation.deliver_heartbeat(edit self, heartbeat: Heartbeat, edit events: List<Event>) {
+  proved require @network.history.has(:heartbeat(heartbeat))
+
   reply = @coordinator.receive(heartbeat, @now, edit events) else return
   @network.send(:reply(reply), @now)
 }
 
 fn Simulation.deliver_reply(edit self, reply: Reply, edit events: List<Event>) {
+  proved require @network.history.has(:reply(reply))
+
   edit consumer = @consumers[reply.recipient] else return
+  prove reply.stamp.incarnation <= consumer.newest_sent.incarnation
+  proof if agreement.would_heed(consumer, reply) {
+    agreement.forgets_only_ended_grants(consumer, reply, @network.history)
+  }
+
   consumer.receive(reply, @now, edit events)
   if consumer.phase is :gone { @consumers[reply.recipient] = none }
 }
