@@ -90,7 +90,7 @@ pub spec fn is_past(
     }
 }
 
-spec fn is_from(heartbeat: Heartbeat, consumer: Consumer) -> Bool {
+pub spec fn is_from(heartbeat: Heartbeat, consumer: Consumer) -> Bool {
   heartbeat.sender == consumer.id
     and heartbeat.stamp.incarnation == consumer.newest_sent.incarnation
 }
@@ -127,11 +127,12 @@ pub spec fn is_newest(
     }
 }
 
-// All that it holds was granted by the last reply that it heeded.
+// All that it holds was granted to this process, and while it's running, by the last reply.
 pub spec fn holds_only_grants(consumer: Consumer, replies: [Reply]) -> Bool {
   every partition, holding in consumer.holdings {
     any reply in replies {
       reply.recipient == consumer.id
+        and reply.stamp.incarnation == consumer.newest_sent.incarnation
         and (consumer.phase is not :running or reply.stamp == consumer.newest_answered)
         and grants(reply, partition, holding.epoch)
     }
@@ -150,6 +151,7 @@ pub spec fn stands_by_reports(
           and owns(coordinator, consumer.id, partition, progress.epoch) {
         consumer.holdings.get(partition) is some(holding)
           and holding.epoch == progress.epoch
+          and holding.position >= progress.position
           and if progress.is_released { holding.state is :released }
       }
     }
@@ -185,6 +187,25 @@ pub spec fn has_backed_offers(
       }
     }
   }
+}
+
+// Until the consumer takes a grant up, the saved position stays as the grant has it. After that it
+// never passes the consumer's own.
+pub spec fn follows_saved(consumer: Consumer, coordinator: Coordinator, replies: [Reply]) -> Bool {
+  (every partition, holding in consumer.holdings {
+    if owns(coordinator, consumer.id, partition, holding.epoch) {
+      coordinator.partitions[partition].saved <= holding.position
+    }
+  })
+    and every reply in replies {
+      every partition, grant in reply.grants {
+        if would_heed(consumer, reply)
+            and owns(coordinator, consumer.id, partition, grant.epoch)
+            and not consumer.holds(partition, grant.epoch) {
+          grant.saved == coordinator.partitions[partition].saved
+        }
+      }
+    }
 }
 
 // A consumer forgets a release when a reply leaves the partition out. This is why that's safe: no

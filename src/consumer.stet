@@ -33,6 +33,10 @@ pub type State =
   | reading
   | released  // for good, though it's kept and reported until the coordinator has heard
 
+pub spec fn Consumer.holds(self, partition: PartitionId, epoch: Epoch) -> Bool {
+  @holdings.get(partition) is some(holding) and holding.epoch == epoch
+}
+
 pub spec fn Consumer.is_reading(self, partition: PartitionId) -> Bool {
   @holdings.get(partition) is some(holding) and holding.state is :reading
 }

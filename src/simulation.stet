@@ -62,6 +62,11 @@ pub type Simulation {
         and agreement.has_backed_offers(consumer, @coordinator, @network.history.replies, @now)
     }
   }
+  claim every slot in @consumers {
+    if slot is some(consumer) {
+      agreement.follows_saved(consumer, @coordinator, @network.history.replies)
+    }
+  }
 
 pub fn Simulation.new(scenario: Scenario) -> Simulation {
   Simulation {
@@ -160,12 +165,44 @@ fn Simulation.deliver_packet(edit self, edit events: List<Event>) -> Bool {
 fn Simulation.deliver_heartbeat(edit self, heartbeat: Heartbeat, edit events: List<Event>) {
   proved require @network.history.has(:heartbeat(heartbeat))
 
+  // While a partition is being read, no other consumer can change its saved position, and nor can
+  // an earlier process of the same one.
+  claim every slot in @consumers {
+    if slot is some(consumer) and not agreement.is_from(heartbeat, consumer) {
+      every partition, was in old @coordinator.partitions {
+        if consumer.is_reading(partition) { @coordinator.partitions[partition].saved == was.saved }
+      }
+    }
+  }
+
   reply = @coordinator.receive(heartbeat, @now, edit events) else return
   @network.send(:reply(reply), @now)
 }
 
 fn Simulation.deliver_reply(edit self, reply: Reply, edit events: List<Event>) {
   proved require @network.history.has(:reply(reply))
+
+  // A new owner starts at the position that's saved now, however long the reply was on its way.
+  claim if (old @consumers)[reply.recipient] is some(was)
+      and @consumers[reply.recipient] is some(consumer) {
+    every partition, holding in consumer.holdings {
+      if not was.holds(partition, holding.epoch)
+          and agreement.owns(@coordinator, consumer.id, partition, holding.epoch) {
+        holding.position == @coordinator.partitions[partition].saved
+      }
+    }
+  }
+
+  // A reply that's in time stops nothing that's being read, except what it withdraws.
+  claim if (old @consumers)[reply.recipient] is some(was)
+      and @now < reply.sent_at + @scenario.timing.timeout {
+    every partition, holding in was.holdings {
+      if holding.state is :reading and reply.grants.get(partition)?.is_withdrawn != true {
+        @consumers[reply.recipient] is some(consumer)
+          and consumer.holdings.get(partition) == holding
+      }
+    }
+  }
 
   edit consumer = @consumers[reply.recipient] else return
   prove reply.stamp.incarnation <= consumer.newest_sent.incarnation
