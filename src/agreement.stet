@@ -221,3 +221,20 @@ pub proof fn forgets_only_ended_grants(consumer: Consumer, reply: Reply, history
     }
   }
 }
+
+// Nor does it forget anything that it still owns, since the reply repeats that.
+pub proof fn keeps_standing_grants(
+  consumer: Consumer,
+  coordinator: Coordinator,
+  reply: Reply,
+  history: History,
+) {
+  require history.has(:reply(reply)), would_heed(consumer, reply)
+  require repeats_standing_grants(coordinator, history.replies)
+  require holds_only_grants(consumer, history.replies)
+  claim every partition, holding in consumer.holdings {
+    if owns(coordinator, consumer.id, partition, holding.epoch) {
+      grants(reply, partition, holding.epoch)
+    }
+  }
+}

@@ -2,6 +2,7 @@
 import ./agreement
 import ./consumer { Consumer }
 import ./coordinator { Coordinator }
+import ./coverage
 import ./events { Event }
 import ./ids { ConsumerId, PartitionId }
 import ./network { Network }
@@ -17,6 +18,8 @@ pub type Simulation {
   pub readonly network: Network,
   // By consumer, and none for one that has no process.
   pub readonly consumers: List<Consumer?>,
+  // For proofs, what had happened by each consumer's tick, with repeats. It includes every read.
+  ticked: ProofOnly<List<Event>> = proof_only([]),
 }
   // A consumer only reads what the coordinator has it down as owning, so no two read a partition.
   claim every id, slot in @consumers {
@@ -38,7 +41,13 @@ pub type Simulation {
       }
     }
   }
-  // The rest are why.
+  // No message is skipped: all that come before a saved position, or a consumer's, have been read.
+  claim coverage.covers_saved(@ticked, @coordinator)
+  claim every slot in @consumers {
+    if slot is some(consumer) { coverage.covers_holdings(@ticked, consumer) }
+  }
+  // The rest are why. Each is a claim of its own, since that's much quicker to prove.
+  claim coverage.covers_packets(@ticked, @network.history)
   claim @consumers.size == @coordinator.newest_stamps.size
     and @coordinator.timing == @scenario.timing
   claim every id, slot in @consumers {
@@ -55,11 +64,25 @@ pub type Simulation {
   claim agreement.revives_no_grant(@network.history.replies)
   claim every slot in @consumers {
     if slot is some(consumer) {
+      agreement.holds_only_grants(consumer, @network.history.replies)
+    }
+  }
+  claim every slot in @consumers {
+    if slot is some(consumer) {
       agreement.is_newest(consumer, @coordinator, @network.history.heartbeats)
-        and agreement.holds_only_grants(consumer, @network.history.replies)
-        and agreement.stands_by_reports(consumer, @coordinator, @network.history.heartbeats)
-        and agreement.has_backed_lease(consumer, @coordinator, @now)
-        and agreement.has_backed_offers(consumer, @coordinator, @network.history.replies, @now)
+    }
+  }
+  claim every slot in @consumers {
+    if slot is some(consumer) {
+      agreement.stands_by_reports(consumer, @coordinator, @network.history.heartbeats)
+    }
+  }
+  claim every slot in @consumers {
+    if slot is some(consumer) { agreement.has_backed_lease(consumer, @coordinator, @now) }
+  }
+  claim every slot in @consumers {
+    if slot is some(consumer) {
+      agreement.has_backed_offers(consumer, @coordinator, @network.history.replies, @now)
     }
   }
   claim every slot in @consumers {
@@ -136,8 +159,13 @@ fn Simulation.kill(edit self, id: ConsumerId, edit events: List<Event>) {
 fn Simulation.tick_consumer(edit self, id: ConsumerId, edit events: List<Event>) {
   edit consumer = @consumers[id] else return
   if consumer.next_tick() > @now { return }
-  heartbeat = consumer.tick(@now, edit events) else return
-  @network.send(:heartbeat(heartbeat), @now)
+  due = consumer.tick(@now, edit events)
+  @ticked = proof_only(@ticked + events)
+
+  // These make the proof quicker.
+  prove coverage.covers_holdings(@ticked, consumer)
+  prove agreement.holds_only_grants(consumer, @network.history.replies)
+  if due is some(heartbeat) { @network.send(:heartbeat(heartbeat), @now) }
 }
 
 // A consumer is on time if it has noticed the end of its lease.
@@ -208,6 +236,7 @@ fn Simulation.deliver_reply(edit self, reply: Reply, edit events: List<Event>) {
   prove reply.stamp.incarnation <= consumer.newest_sent.incarnation
   proof if agreement.would_heed(consumer, reply) {
     agreement.forgets_only_ended_grants(consumer, reply, @network.history)
+    agreement.keeps_standing_grants(consumer, @coordinator, reply, @network.history)
   }
 
   consumer.receive(reply, @now, edit events)
