@@ -145,6 +145,31 @@ test "when a newcomer is replaced, only the partition that was on its way to it 
   expect bench.coordinator.plan.owners == [ann, cy]
 }
 
+test "if either member could take a departed newcomer's partition, its owner keeps it" {
+  roster = Roster { topic_count: 2, topic_of: [0, 0, 1], subscriptions: [[0, 1], [0, 1], [1]] }
+  var bench = Bench { coordinator: Coordinator(roster, Timing {}) }
+  owner = each(ann, bob)
+  bench.beat(owner)
+  bench.tick_after(500ms)
+  bench.beat(owner)
+  for member in [ann, bob, cy] { bench.beat(member) }
+  bench.tick_after(500ms)
+  expect bench.coordinator.plan.owners[2] == cy
+
+  _ = bench.deliver(Heartbeat { ..bench.heartbeat(cy), is_leaving: true })
+  bench.tick_after(500ms)
+  expect bench.coordinator.plan.owners[2] == owner
+}
+
+test "a release that's repeated isn't reported as refused" {
+  var bench = ann_owns_both()
+  for _ in 0..2 {
+    bench.beat(ann, [(1, Progress { epoch: 1, position: 6, is_released: true })])
+  }
+
+  expect not bench.events.any(event => event is :partition(PartitionEvent { kind: :refused, .. }))
+}
+
 test "a withdrawal is called off if the newcomer leaves first" {
   var bench = ann_owns_both()
   bench.beat(bob)

@@ -1,7 +1,8 @@
 // Checks the rules in NOTES.md from outside, after every step of random runs on bad networks.
 import random
 import ./best_plan
-import ./events { Cause, Kind, PartitionEvent }
+import ./coordinator { Coordinator }
+import ./events { Cause, Event, Kind, PartitionEvent }
 import ./ids { ConsumerId }
 import ./network { Conditions, Delay }
 import ./protocol { Timing }
@@ -163,6 +164,21 @@ fn expect_settled(scenario: Scenario, watches: [Watch]) {
   }
 }
 
+// A new plan reports a withdrawal just where the last plan left a partition with its owner, and
+// this one doesn't.
+fn expect_withdrawals(coordinator: Coordinator, previous: [ConsumerId?], events: [Event]) {
+  for partition, record in coordinator.partitions {
+    is_withdrawn = record.owner is not none
+      and previous[partition] == record.owner
+      and coordinator.plan.owners[partition] != record.owner
+    reports = events.count(event => {
+      event is :partition(change) and change.kind is :withdrawn and change.partition == partition
+    })
+
+    expect reports == if is_withdrawn { 1 } else { 0 }
+  }
+}
+
 // What runs have reached, to show that their checks had something to find.
 type Reach {
   kinds: List<Kind> = [],
@@ -185,6 +201,7 @@ fn check_run(scenario: Scenario, edit reach: Reach) {
           expect has_group_changed  // Rule 2
           has_group_changed = false
           expect best_plan.is_best(scenario.roster, assignment.members, planned, assignment.owners)
+          expect_withdrawals(simulation.coordinator, planned, events)
           planned = assignment.owners
           for partition, edit watch in watches {
             if assignment.owners[partition] != watch.owner { watch.is_reassigned = true }
