@@ -21,14 +21,18 @@ pub type Simulation {
   // For proofs, what had happened by each consumer's tick, with repeats. It includes every read.
   ticked: ProofOnly<List<Event>> = proof_only([]),
 }
-  // A consumer only reads what the coordinator has it down as owning, so no two read a partition.
+  // A consumer only reads what it subscribes to, and what the coordinator has it down as owning.
   claim every id, slot in @consumers {
     if slot is some(consumer) {
       every partition, holding in consumer.holdings {
-        if holding.state is :reading { agreement.owns(@coordinator, id, partition, holding.epoch) }
+        if holding.state is :reading {
+          agreement.owns(@coordinator, id, partition, holding.epoch)
+            and @scenario.roster.may_read(id, partition)
+        }
       }
     }
   }
+  // No two consumers read a partition at once.
   claim every first, one in @consumers {
     every second, other in @consumers {
       every partition: PartitionId {
@@ -50,6 +54,7 @@ pub type Simulation {
   claim coverage.covers_packets(@ticked, @network.history)
   claim @consumers.size == @coordinator.newest_stamps.size
     and @coordinator.timing == @scenario.timing
+    and @coordinator.roster == @scenario.roster
   claim every id, slot in @consumers {
     if slot is some(consumer) {
       consumer.id == id
