@@ -69,3 +69,24 @@ test "a consumer that leaves saves its exact position, and needs no timeout" {
   expect handovers([at(0s, :join, ann), at(0s, :join, bob), at(2350ms, :leave, bob)])[2..]
     == [did(2350ms, bob, :stopped(:left), 1, 18), did(2520ms, ann, :started, 1, 18)]
 }
+
+fn delay_from(time: Time, delay: Duration) -> Step {
+  Step { time, action: :network(Conditions { delay: Delay { least: delay, most: delay } }) }
+}
+
+test "a crashed consumer's last heartbeat, arriving after it's been dropped, stops nobody" {
+  // The heartbeats that are sent at 2.5s arrive at 8.5s.
+  script = [
+    at(0s, :join, ann),
+    at(0s, :join, bob),
+    delay_from(2100ms, 6s),
+    delay_from(2600ms, 10ms),
+    at(2600ms, :crash, bob),
+  ]
+
+  expect handovers(script)[2..] == [
+    did(2600ms, bob, :stopped(:crashed), 1, 20),
+    did(5520ms, ann, :started, 1, 15),
+    did(8500ms, bob, :refused, 1, 20),
+  ]
+}
