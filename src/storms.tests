@@ -179,6 +179,28 @@ fn expect_withdrawals(coordinator: Coordinator, previous: [ConsumerId?], events:
   }
 }
 
+// Rule 2. The coordinator can be wrong about who's there, so this doesn't take its word for it: a
+// process that had already ended when it was dropped is never a member again.
+type Graveyard { processes: Set<(ConsumerId, Size)> = Set() }
+
+fn last_heard_incarnation(coordinator: Coordinator, id: ConsumerId) -> Size {
+  coordinator.newest_stamps[id]?.incarnation else panic("a member has been heard")
+}
+
+fn Graveyard.see_drop(edit self, simulation: Simulation, id: ConsumerId) {
+  incarnation = last_heard_incarnation(simulation.coordinator, id)
+  is_running = simulation.consumers[id] is some(consumer)
+    and consumer.phase is :running
+    and consumer.newest_sent.incarnation == incarnation
+  if not is_running { @processes.add((id, incarnation)) }
+}
+
+fn Graveyard.expect_no_ghost(self, coordinator: Coordinator) {
+  for id in coordinator.members() {
+    expect not @processes.has((id, last_heard_incarnation(coordinator, id)))
+  }
+}
+
 // What runs have reached, to show that their checks had something to find.
 type Reach {
   kinds: List<Kind> = [],
@@ -188,7 +210,7 @@ type Reach {
 fn check_run(scenario: Scenario, edit reach: Reach) {
   var simulation = Simulation(scenario), has_group_changed = false
   var watches = List.filled(scenario.roster.topic_of.size, Watch {})
-  var planned = simulation.coordinator.plan.owners
+  var planned = simulation.coordinator.plan.owners, graveyard = Graveyard {}
   while simulation.advance() is some(events) {
     for event in events {
       // Rule 2, once the storm is over.
@@ -196,7 +218,10 @@ fn check_run(scenario: Scenario, edit reach: Reach) {
         or event is :partition(PartitionEvent { kind: :consumed, .. })
       match event {
         :scripted(_) => {}
-        :membership(_, change) => if change != :restarted { has_group_changed = true }
+        :membership(id, change) => {
+          if change != :restarted { has_group_changed = true }
+          if change is :expired { graveyard.see_drop(simulation, id) }
+        }
         :assigned(assignment) => {
           expect has_group_changed  // Rule 2
           has_group_changed = false
@@ -221,6 +246,7 @@ fn check_run(scenario: Scenario, edit reach: Reach) {
       }
     }
 
+    graveyard.expect_no_ghost(simulation.coordinator)
     for partition, record in simulation.coordinator.partitions {
       watches[partition].see_saved(record.saved)
       if record.owner is none { watches[partition].owner = none }
