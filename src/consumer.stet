@@ -107,6 +107,7 @@ pub fn Consumer.tick(edit self, now: Time, edit events: List<Event>) -> Heartbea
   claim (result is none) == (now < old @next_heartbeat)
   claim if result is some(heartbeat) {
     heartbeat.sender == @id
+      and heartbeat.answered == old @newest_answered
       and heartbeat.is_leaving == (@phase is not :running)
       and reports(heartbeat.progress, @holdings)
   }
@@ -143,6 +144,7 @@ pub fn Consumer.tick(edit self, now: Time, edit events: List<Event>) -> Heartbea
   Heartbeat {
     sender: @id,
     stamp: @newest_sent,
+    answered: @newest_answered,
     sent_at: now,
     is_leaving: @phase is not :running,
     progress: Map.of_pairs(progress),

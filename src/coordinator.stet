@@ -17,8 +17,11 @@ pub type Coordinator {
   pub readonly newest_stamps: List<Stamp?>,
   // By consumer, and none for one that isn't a member.
   pub readonly deadlines: List<Time?>,
+  // By consumer, what its newest stamp was when it was last dropped.
+  pub readonly dropped_after: List<Stamp?>,
 }
   claim @partitions.size == @roster.topic_of.size and @plan.owners.size == @partitions.size
+  claim @newest_stamps.size == @deadlines.size and @dropped_after.size == @deadlines.size
   claim every method { @roster == old @roster and @timing == old @timing }
   // A partition is only ever planned for, or owned by, a consumer that subscribes to its topic.
   claim every partition, planned in @plan.owners {
@@ -47,6 +50,7 @@ pub fn Coordinator.new(roster: Roster, timing: Timing) -> Coordinator {
     next_tick: timing.heartbeat,
     newest_stamps: List.filled(roster.subscriptions.size, none),
     deadlines: List.filled(roster.subscriptions.size, none),
+    dropped_after: List.filled(roster.subscriptions.size, none),
   }
 }
 
@@ -72,6 +76,12 @@ pub fn Coordinator.tick(edit self, now: Time, edit events: List<Event>) {
   claim @deadlines.size == (old @deadlines).size
   claim every consumer, was in old @deadlines {
     @deadlines[consumer] == if is_overdue(old @deadlines, consumer, now) { none } else { was }
+  }
+
+  // It notes the last that it had heard from each of them.
+  claim every consumer, was in old @dropped_after {
+    @dropped_after[consumer]
+      == if is_overdue(old @deadlines, consumer, now) { @newest_stamps[consumer] } else { was }
   }
 
   // The plan is for the present members, and an unchanged group keeps the one that it has.
@@ -103,6 +113,7 @@ pub fn Coordinator.tick(edit self, now: Time, edit events: List<Event>) {
   for consumer in 0..@deadlines.size {
     if @deadlines[consumer] is some(deadline) and deadline <= now {
       @deadlines[consumer] = none
+      @dropped_after[consumer] = @newest_stamps[consumer]
       revoke_all(edit @partitions, consumer)
       events.push(:membership(consumer, :expired))
     }
@@ -146,7 +157,13 @@ pub fn Coordinator.receive(
   spec sender = heartbeat.sender
   spec is_restart =
     old @newest_stamps[sender] is some(newest) and newest.incarnation != heartbeat.stamp.incarnation
-  claim @plan == old @plan
+
+  // For all that the heartbeat shows, its process had already ended when it was dropped.
+  spec may_be_dead = old @deadlines[sender] is none
+    and old @dropped_after[sender] is some(last)
+    and heartbeat.answered <= last
+  spec stays = not heartbeat.is_leaving and not may_be_dead
+  claim @plan == old @plan and @dropped_after == old @dropped_after
   claim (result is none)
     == (old @newest_stamps[sender] is some(newest) and heartbeat.stamp <= newest)
 
@@ -157,15 +174,12 @@ pub fn Coordinator.receive(
     @newest_stamps == (old @newest_stamps).with_item_at(sender, heartbeat.stamp)
   }
 
-  // Only the sender's deadline changes, and it gets a whole timeout.
+  // Only the sender's deadline changes. If it's staying, it gets a whole timeout.
   claim @deadlines
     == if result is none {
       old @deadlines
     } else {
-      (old @deadlines).with_item_at(
-        sender,
-        if heartbeat.is_leaving { none } else { now + @timing.timeout },
-      )
+      (old @deadlines).with_item_at(sender, if stays { now + @timing.timeout } else { none })
     }
 
   // A position only goes up, to what its present owner reports under the present epoch.
@@ -196,7 +210,7 @@ pub fn Coordinator.receive(
       if was.owner is none
           or (was.owner == sender
             and (is_restart or heartbeat.is_leaving or releases(heartbeat, partition, was.epoch))) {
-        if @plan.owners[partition] == sender and not heartbeat.is_leaving {
+        if @plan.owners[partition] == sender and stays {
           @partitions[partition].owner == sender and @partitions[partition].epoch > was.epoch
         } else {
           @partitions[partition].owner is none and @partitions[partition].epoch == was.epoch
@@ -240,8 +254,12 @@ pub fn Coordinator.receive(
   }
 
   // So that lease never outlasts the time for which the coordinator keeps the sender's partitions.
-  claim if result is some(reply) and not reply.is_farewell and heartbeat.sent_at <= now {
-    @deadlines[sender] is some(deadline) and reply.sent_at + @timing.timeout <= deadline
+  claim if result is some(reply) and heartbeat.sent_at <= now {
+    if stays {
+      @deadlines[sender] is some(deadline) and reply.sent_at + @timing.timeout <= deadline
+    } else {
+      every partition: PartitionId { not reply.grants.has(partition) }
+    }
   }
 
   consumer = heartbeat.sender
@@ -249,18 +267,19 @@ pub fn Coordinator.receive(
   if newest is some(stamp) and heartbeat.stamp <= stamp { return none }
   @newest_stamps[consumer] = heartbeat.stamp
   has_restarted = newest is some(stamp) and stamp.incarnation != heartbeat.stamp.incarnation
-  if membership_change(@deadlines[consumer] is not none, has_restarted, heartbeat.is_leaving)
-      is some(change) {
+  was_member = @deadlines[consumer] is not none
+  is_member = not heartbeat.is_leaving and (was_member or @shows_life_since_drop(heartbeat))
+  if membership_change(was_member, is_member, has_restarted) is some(change) {
     events.push(:membership(consumer, change))
   }
 
-  @deadlines[consumer] = if heartbeat.is_leaving { none } else { now + @timing.timeout }
+  @deadlines[consumer] = if is_member { now + @timing.timeout } else { none }
   save_progress(edit @partitions, heartbeat, edit events)
 
   // A restarted member keeps its place in the plan, so it gets the same partitions under new
   // epochs.
   if has_restarted or heartbeat.is_leaving { revoke_all(edit @partitions, consumer) }
-  if not heartbeat.is_leaving {
+  if is_member {
     grant_free(edit @partitions, @plan.owners, consumer, edit events)
   }
 
@@ -273,17 +292,24 @@ pub fn Coordinator.receive(
   }
 }
 
+// A heartbeat can outlive its sender, and admitting a dead process would take partitions from the
+// living. So one that was dropped has to have had a reply since then. A newer process always
+// passes, since its stamps are all higher.
+fn Coordinator.shows_life_since_drop(self, heartbeat: Heartbeat) -> Bool {
+  if @dropped_after[heartbeat.sender] is some(last) { heartbeat.answered > last } else { true }
+}
+
 spec fn releases(heartbeat: Heartbeat, partition: PartitionId, epoch: Epoch) -> Bool {
   heartbeat.progress.get(partition) is some(progress)
     and progress.epoch == epoch
     and progress.is_released
 }
 
-table membership_change(is_member: Bool, has_restarted: Bool, is_leaving: Bool) -> Membership? {
-  false | _    | false => :admitted
-  true  | _    | true  => :departed
-  true  | true | false => :restarted
-  _     | _    | _     => none
+table membership_change(was_member: Bool, is_member: Bool, has_restarted: Bool) -> Membership? {
+  false | true  | _    => :admitted
+  true  | false | _    => :departed
+  true  | true  | true => :restarted
+  _     | _     | _    => none
 }
 
 fn save_progress(edit partitions: [Ownership], heartbeat: Heartbeat, edit events: List<Event>) {

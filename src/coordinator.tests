@@ -21,6 +21,7 @@ fn Bench.heartbeat(
   Heartbeat {
     sender,
     stamp: Stamp { incarnation: 1, sequence: @sequence },
+    answered: Stamp { incarnation: 1, sequence: 0 },
     sent_at: @now,
     progress: Map.of_pairs(progress),
   }
@@ -82,6 +83,20 @@ test "a silent member is dropped at its deadline, and can't save afterward" {
     == :partition(PartitionEvent { kind: :refused, partition: 0, consumer: ann, position: 30 })
 }
 
+test "a dropped member comes back once it has had a reply since, or as a new process" {
+  var bench = ann_owns_both()
+  before = Stamp { incarnation: 1, sequence: bench.sequence }
+  bench.tick_after(3s)
+  late = Heartbeat { ..bench.heartbeat(ann), answered: before }
+  expect bench.deliver(late)?.grants.is_empty() == true
+  expect bench.coordinator.members() == []
+
+  answered = each(late.stamp, Stamp { incarnation: 2, sequence: 0 })
+  stamp = Stamp { ..answered, sequence: answered.sequence + 1 }
+  _ = bench.deliver(Heartbeat { ..late, stamp, answered })
+  expect bench.coordinator.members() == [ann]
+}
+
 test "a slow heartbeat's reply has the time that it was sent, but its deadline runs from arrival" {
   var bench = ann_owns_both()
   slow = bench.heartbeat(ann)
@@ -96,6 +111,7 @@ test "a quick restart gets the same partitions back, with no new plan" {
   reply = bench.deliver(Heartbeat {
     sender: ann,
     stamp: Stamp { incarnation: 2, sequence: 1 },
+    answered: Stamp { incarnation: 2, sequence: 0 },
     sent_at: bench.now,
   })
 

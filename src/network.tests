@@ -2,10 +2,9 @@ import ./protocol { Stamp }
 
 fn Network.send_numbered(edit self, sender: ConsumerId, count: Size) {
   for sequence in 0..count {
-    @send(
-      :heartbeat(Heartbeat { sender, stamp: Stamp { incarnation: 1, sequence }, sent_at: 0s }),
-      0s,
-    )
+    stamp = Stamp { incarnation: 1, sequence }
+    answered = Stamp { incarnation: 1, sequence: 0 }
+    @send(:heartbeat(Heartbeat { sender, stamp, answered, sent_at: 0s }), 0s)
   }
 }
 

@@ -28,6 +28,8 @@ pub Stamp is Ordered
 pub data Heartbeat {
   sender: ConsumerId,
   stamp: Stamp,
+  // The newest reply that the sender has had. Before its first, the sequence is 0.
+  answered: Stamp,
   sent_at: Time,
   is_leaving: Bool = false,
   progress: Map<PartitionId, Progress> = Map(),
