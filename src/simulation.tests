@@ -90,3 +90,9 @@ test "a crashed consumer's last heartbeat, arriving after it's been dropped, sto
     did(8500ms, bob, :refused, 1, 20),
   ]
 }
+
+test "a consumer that leaves and joins at the same time carries on from its exact position" {
+  script = [at(0s, :join, ann), at(0s, :join, bob), at(2350ms, :leave, bob), at(2350ms, :join, bob)]
+  expect handovers(script)[2..]
+    == [did(2350ms, bob, :stopped(:left), 1, 18), did(2370ms, bob, :started, 1, 18)]
+}
