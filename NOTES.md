@@ -19,6 +19,7 @@
 - A member's load is its number of partitions, of all topics together.
 - The coordinator drops silent members and makes its plan once per `heartbeat`, so changes within one interval share a rebalance.
 - A consumer that crashes and joins again before it's dropped gets the same partitions back, from their saved positions. That's no change to the group.
+- A consumer that leaves repeats its goodbye until it's answered, or until it joins again. If no goodbye arrives before word of the new join does, that's like a crash, and what it hadn't saved is reread.
 - A consumer that was dropped comes back only when it has had a reply since the drop, which takes one extra heartbeat, or when it joins again. So a late packet can't bring back one that has died.
 - A consumer whose lease ran out, but that wasn't dropped, carries on where it stopped and rereads nothing.
 - If a later assignment calls a move off after the owner has released the partition, the owner gets it back after a short pause.

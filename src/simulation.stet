@@ -148,7 +148,9 @@ fn Simulation.perform(edit self, action: Action, edit events: List<Event>) {
     }
     :consumer(:crash, id) => @kill(id, edit events)
     :consumer(:join, id) => {
-      // The last process may still be waiting for its farewell.
+      // The last process may still be leaving. It can't wait for its farewell, but if it has only
+      // just left, it still has its goodbye to send.
+      @tick_consumer(id, edit events)
       @kill(id, edit events)
       @start_count += 1
       @consumers[id] = Consumer(id, @start_count, @scenario.timing, @now)
