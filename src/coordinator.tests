@@ -177,6 +177,24 @@ test "if either member could take a departed newcomer's partition, its owner kee
   expect bench.coordinator.plan.owners[2] == owner
 }
 
+test "a member gives up a partition that it's still waiting for, and not one that it's reading" {
+  roster = Roster { topic_count: 1, topic_of: [0, 0], subscriptions: [[0], [0], [0]] }
+  var bench = Bench { coordinator: Coordinator(roster, Timing {}) }
+  for _ in 0..2 {
+    for member in [ann, bob] { bench.beat(member) }
+    bench.tick_after(500ms)
+  }
+
+  _ = bench.deliver(Heartbeat { ..bench.heartbeat(ann), is_leaving: true })
+  bench.tick_after(500ms)
+  expect bench.coordinator.plan.owners == [bob, bob]
+
+  // Bob's heartbeat is lost, so he hasn't been granted partition 0 by the next plan.
+  bench.beat(cy)
+  bench.tick_after(500ms)
+  expect bench.beat(bob) == [(1, Grant { epoch: 1, saved: 0 })]
+}
+
 test "a release that's repeated isn't reported as refused" {
   var bench = ann_owns_both()
   for _ in 0..2 {
