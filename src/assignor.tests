@@ -46,7 +46,7 @@ fn cost(owners: [ConsumerId?], members: [ConsumerId], previous: [ConsumerId?]) -
   (loads, moves)
 }
 
-// Counts the partitions that can't stay where the last plan put them, and leave their owners too.
+// Counts the partitions that leave their owners, apart from those already on their way to a member.
 fn uprooted(
   roster: Roster,
   members: [ConsumerId],
@@ -56,9 +56,11 @@ fn uprooted(
 ) -> Int {
   var count = 0
   for partition, topic in roster.topic_of {
-    could_stay =
-      previous[partition] is some(id) and members.has(id) and roster.subscriptions[id].has(topic)
-    if not could_stay and owners[partition] != present[partition] { count += 1 }
+    is_on_its_way = previous[partition] is some(id)
+      and members.has(id)
+      and roster.subscriptions[id].has(topic)
+      and present[partition] != id
+    if not is_on_its_way and owners[partition] != present[partition] { count += 1 }
   }
 
   count
@@ -100,14 +102,16 @@ test "no assignment is more even, or as even with fewer moves" (seed: u32) {
     least = candidates.map(candidate => cost(candidate, members, previous)).min()
     expect cost(owners, members, previous) == least
     ties = candidates.filter(candidate => cost(candidate, members, previous) == least)
-    expect uprooted(roster, members, previous, present, owners)
-      == ties.map(tie => uprooted(roster, members, previous, present, tie)).min()
+    fewest = ties.map(tie => uprooted(roster, members, previous, present, tie)).min()
+    expect uprooted(roster, members, previous, present, owners) == fewest
     expect assign(roster, members, owners, present) == owners
 
     // The judge of larger plans has to agree, about bad plans too.
-    for candidate in [owners] + List.filled_by(20, _ => candidates[rng.below(candidates.size)]) {
-      expect best_plan.is_best(roster, members, previous, candidate)
-        == (cost(candidate, members, previous) == least)
+    others = List.filled_by(20, _ => candidates[rng.below(candidates.size)])
+    for candidate in [owners] + others + ties.first_items(20) {
+      expect best_plan.is_best(roster, members, previous, present, candidate)
+        == (cost(candidate, members, previous) == least
+          and uprooted(roster, members, previous, present, candidate) == fewest)
     }
   }
 }

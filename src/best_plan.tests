@@ -3,23 +3,29 @@
 import ./ids { ConsumerId }
 import ./roster { Roster }
 
-// Returns whether no plan is more even than `owners`, or as even with fewer moves from `previous`.
-// If one were, some chain or ring of members could improve this one by each passing a partition on.
+// Returns whether no plan is more even than `owners`, or as even with fewer moves from `previous`,
+// or failing that, uproots fewer partitions from their `present` owners. If one did better, some
+// chain or ring of members could improve this one by each passing a partition on.
 pub fn is_best(
   roster: Roster,
   members: [ConsumerId],
   previous: [ConsumerId?],
+  present: [ConsumerId?],
   owners: [ConsumerId?],
 ) -> Bool {
-  // The fewest extra moves by which one consumer can pass a partition's worth of load to another.
+  // The least extra cost at which one consumer can pass a partition's worth of load to another.
+  move_cost = owners.size + 1
   count = roster.subscriptions.size
   var costs: List<List<Int?>> = List.filled(count, List.filled(count, none))
   for partition, owner in owners {
     giver = owner else continue
-    for taker in members {
-      if not roster.subscriptions[taker].has(roster.topic_of[partition]) { continue }
-      cost = moves(previous[partition], taker) - moves(previous[partition], giver)
-      lower(edit costs[giver][taker], cost)
+    takers = members.filter(id => roster.subscriptions[id].has(roster.topic_of[partition]))
+    (planned, holder) = (previous[partition], present[partition])
+    is_on_its_way = planned is some(id) and takers.has(id) and planned != holder
+    for taker in takers {
+      extra_moves = moves(planned, taker) - moves(planned, giver)
+      extra_uprooted = if is_on_its_way { 0 } else { moves(holder, taker) - moves(holder, giver) }
+      lower(edit costs[giver][taker], extra_moves * move_cost + extra_uprooted)
     }
   }
 

@@ -225,7 +225,10 @@ fn check_run(scenario: Scenario, edit reach: Reach) {
         :assigned(assignment) => {
           expect has_group_changed  // Rule 2
           has_group_changed = false
-          expect best_plan.is_best(scenario.roster, assignment.members, planned, assignment.owners)
+          present = simulation.coordinator.partitions.map(record => record.owner)
+          expect best_plan.is_best(
+            scenario.roster, assignment.members, planned, present, assignment.owners,
+          )
           expect_withdrawals(simulation.coordinator, planned, events)
           planned = assignment.owners
           for partition, edit watch in watches {
