@@ -25,7 +25,7 @@
 - If a later assignment calls a move off after the owner has released the partition, the owner gets it back after a short pause.
 - A partition whose subscribers have all gone keeps its saved position until one joins.
 - A pause is a time when nobody reads a partition after somebody has. The wait for its first reader isn't one.
-- A partition that was on its way to a member who has gone stays with its owner, unless that would make the load less even or cost another move.
+- Of the assignments with the fewest moves, one that takes the fewest partitions from their owners is chosen, not counting those already on their way to a member. So a member gives up a partition that it's waiting for before one that it's reading, and a partition that was on its way to a member who has gone stays put if it can.
 - A move is a partition that one assignment gives to one member and the next gives to another.
 - A refused save is reported only if it differs from the saved position.
 - A cut lasts until `heal`, even through a crash and a new join. Cutting a cut link, or healing a whole one, does nothing.

@@ -4,8 +4,8 @@ import ./quotas { Supply }
 import ./roster { Roster }
 
 // Shares the partitions out as evenly as the members' subscriptions allow, and subject to that,
-// leaves as many as possible where the `previous` plan put them. If it put one with a consumer who
-// has gone, a tie goes to the `present` owner. All the lists of owners are by partition.
+// leaves as many as possible where the `previous` plan put them. That plan may not have been
+// carried out yet, so a tie goes to the `present` owners. All the lists of owners are by partition.
 pub fn assign(
   roster: Roster,
   members: [ConsumerId],
@@ -30,16 +30,18 @@ pub fn assign(
 
   subscribers = subscribers_by_topic(roster, members)
   holders = eligible(roster, subscribers, previous)
-  var stranded = eligible(roster, subscribers, present)
+  var settled = copy holders, stranded = eligible(roster, subscribers, present)
   for partition, holder in holders {
+    if holder != present[partition] { settled[partition] = none }
     if holder is not none { stranded[partition] = none }
   }
 
-  var room =
-    quotas.balance(supplies(roster, subscribers, holders, stranded), roster.subscriptions.size)
+  by_topic = supplies(roster, subscribers, holders, settled, stranded)
+  var room = quotas.balance(by_topic, roster.subscriptions.size)
 
   // Every partition that can stay has to be counted before any other is dealt.
   var keepers: List<ConsumerId?> = List.filled(roster.topic_of.size, none)
+  keep_while_room(roster, settled, edit room, edit keepers)
   keep_while_room(roster, holders, edit room, edit keepers)
   keep_while_room(roster, stranded, edit room, edit keepers)
 
@@ -73,16 +75,18 @@ fn supplies(
   roster: Roster,
   subscribers: [List<ConsumerId>],
   holders: [ConsumerId?],
+  settled: [ConsumerId?],
   stranded: [ConsumerId?],
 ) -> List<Supply> {
   zeros: List<Size> = List.filled(roster.subscriptions.size, 0)
   var by_topic = subscribers.map(each => {
-    Supply { size: 0, subscribers: each, held: zeros, stranded: zeros }
+    Supply { size: 0, subscribers: each, held: zeros, settled: zeros, stranded: zeros }
   })
 
   for partition, topic in roster.topic_of {
     by_topic[topic].size += 1
     if holders[partition] is some(owner) { by_topic[topic].held[owner] += 1 }
+    if settled[partition] is some(owner) { by_topic[topic].settled[owner] += 1 }
     if stranded[partition] is some(owner) { by_topic[topic].stranded[owner] += 1 }
   }
 
@@ -96,7 +100,7 @@ fn keep_while_room(
   edit keepers: [ConsumerId?],
 ) {
   for partition, topic in roster.topic_of {
-    if owners[partition] is some(owner) and room[topic][owner] > 0 {
+    if keepers[partition] is none and owners[partition] is some(owner) and room[topic][owner] > 0 {
       room[topic][owner] -= 1
       keepers[partition] = owner
     }

@@ -11,6 +11,8 @@ pub data Supply {
   size: Size,
   subscribers: List<ConsumerId>,
   held: List<Size>,  // How many the last plan gave each consumer. Only subscribers have any.
+  // How many of those each already owns. Moving one stops its reader, so a tie spares them.
+  settled: List<Size>,
   // How many each still owns that were on their way to a member who has gone. Those count as moves
   // wherever they go, so keeping them in place only breaks a tie.
   stranded: List<Size>,
@@ -29,7 +31,7 @@ pub fn balance(supplies: [Supply], consumer_count: Size) -> List<List<Size>> {
       consumer_count,
       consumer => supplies.sum(supply => supply.in_place(consumer)),
     ),
-    move_cost: 1 + supplies.sum(supply => supply.stranded.sum()),
+    move_cost: 1 + supplies.sum(supply => supply.settled.sum() + supply.stranded.sum()),
   }
 
   for topic, supply in supplies { draft.share_out_unheld(topic, supply) }
@@ -45,11 +47,12 @@ pub fn balance(supplies: [Supply], consumer_count: Size) -> List<List<Size>> {
 type Draft {
   quotas: List<List<Size>>,
   loads: List<Int>,
-  move_cost: Int,  // A stranded partition costs 1 to take away, and this outweighs them all.
+  move_cost: Int,  // Taking a partition from its owner adds 1, and this outweighs all of those.
 }
 
 // Returns what it costs to lower a consumer's quota from `quota`, or saves to raise it to that.
 fn Draft.cost_of_giving(self, supply: Supply, consumer: ConsumerId, quota: Int) -> Int {
+  if quota <= supply.settled[consumer] { return @move_cost + 1 }
   if quota <= supply.held[consumer] { return @move_cost }
   if quota <= supply.in_place(consumer) { 1 } else { 0 }
 }

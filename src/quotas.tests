@@ -1,24 +1,27 @@
+// A topic whose last plan has been carried out.
+fn at_rest(size: Size, subscribers: [ConsumerId], held: [Size]) -> Supply {
+  Supply { size, subscribers, held, settled: held, stranded: List.filled(held.size, 0) }
+}
+
 test "a newcomer gets its share, and the larger share stays where it was" {
-  supply = Supply { size: 7, subscribers: [0, 1, 2], held: [0, 3, 4], stranded: [0, 0, 0] }
+  supply = at_rest(7, subscribers: [0, 1, 2], held: [0, 3, 4])
   [quotas] = balance([supply], 3) else panic("there's one topic")
   expect quotas[0] == 2 and quotas.sorted() == [2, 2, 3]
 }
 
 test "loads that differ by one are left alone" {
-  expect balance([Supply { size: 3, subscribers: [0, 1], held: [1, 2], stranded: [0, 0] }], 2)
-    == [[1, 2]]
+  expect balance([at_rest(3, subscribers: [0, 1], held: [1, 2])], 2) == [[1, 2]]
 }
 
 test "a topic with no subscribers goes to nobody" {
-  expect balance([Supply { size: 3, subscribers: [], held: [0, 0], stranded: [0, 0] }], 2)
-    == [[0, 0]]
+  expect balance([at_rest(3, subscribers: [], held: [0, 0])], 2) == [[0, 0]]
 }
 
 test "load passes through a consumer that shares a topic with each end" {
   // No single move helps here, since neighbors' loads of 3, 2 and 1 differ by just one.
   supplies: List<Supply> = [
-    Supply { size: 3, subscribers: [0, 1], held: [3, 0, 0], stranded: [0, 0, 0] },
-    Supply { size: 3, subscribers: [1, 2], held: [0, 2, 1], stranded: [0, 0, 0] },
+    at_rest(3, subscribers: [0, 1], held: [3, 0, 0]),
+    at_rest(3, subscribers: [1, 2], held: [0, 2, 1]),
   ]
 
   expect balance(supplies, 3) == [[2, 1, 0], [0, 1, 2]]
@@ -27,8 +30,8 @@ test "load passes through a consumer that shares a topic with each end" {
 test "an unheld partition goes where it forces no move" {
   // Consumer 0 is the first choice for topic 0, but is the only one that can take topic 1.
   supplies: List<Supply> = [
-    Supply { size: 3, subscribers: [0, 1], held: [1, 1], stranded: [0, 0] },
-    Supply { size: 1, subscribers: [0], held: [0, 0], stranded: [0, 0] },
+    at_rest(3, subscribers: [0, 1], held: [1, 1]),
+    at_rest(1, subscribers: [0], held: [0, 0]),
   ]
 
   expect balance(supplies, 2) == [[1, 2], [1, 0]]
