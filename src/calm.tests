@@ -57,3 +57,23 @@ test "if nobody crashes and packets keep their order, each message is read once"
     }
   }
 }
+
+test "if the timeout outlasts a round trip, no lease ends and only the crashed are dropped" (
+  seed: u32,
+) {
+  var rng = random.new(seed)
+  delay = Delay { least: 0s, most: random_delay(edit rng) }
+  scenario = random_scenario(edit rng, delay, [:leave, :leave, :crash])
+  var undropped_crashes = List.filled(consumer_count, 0)
+  for event in events_of(scenario) {
+    match event {
+      :scripted(:consumer(:crash, id)) => undropped_crashes[id] += 1
+      :membership(id, :expired) => {
+        expect undropped_crashes[id] > 0
+        undropped_crashes[id] -= 1
+      }
+      :partition(change) => expect change.kind != :stopped(:lease_ended)
+      else => {}
+    }
+  }
+}

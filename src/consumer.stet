@@ -56,6 +56,7 @@ pub fn Consumer.new(id: ConsumerId, incarnation: Size, timing: Timing, now: Time
 
 // Returns when `tick` next has something to do.
 pub fn Consumer.next_tick(self) -> Time {
+  claim result <= @next_heartbeat and result <= @next_read
   claim if @lease_end is some(end) { result <= end }
 
   next = min(@next_heartbeat, @next_read)
@@ -68,6 +69,11 @@ pub fn Consumer.tick(edit self, now: Time, edit events: List<Event>) -> Heartbea
   spec is_read_due = now >= old @next_read
 
   claim @lease_end == if has_lapsed { none } else { old @lease_end }
+
+  // It keeps to the scenario's timing.
+  claim @next_read == if is_read_due { now + @timing.pace } else { old @next_read }
+  claim @next_heartbeat
+    == if result is none { old @next_heartbeat } else { now + @timing.heartbeat }
 
   // Under a live lease it moves on by just one message, and only where it's reading. Once the lease
   // is over it reads nothing.

@@ -50,6 +50,16 @@ fn reading_two() -> Bench {
   bench
 }
 
+test "it reads and checks in as often as its timing says" {
+  timing = Timing { heartbeat: 70ms, timeout: 1s, pace: 30ms }
+  var bench = Bench { consumer: Consumer(0, 1, timing, 0s) }
+  bench.run_until(0s)
+  bench.answer([(0, first)])
+  bench.run_until(210ms)
+  expect bench.sent.map(heartbeat => (heartbeat.sent_at, heartbeat.progress.get(0)?.position))
+    == [(0s, none), (70ms, 12), (140ms, 14), (210ms, 17)]
+}
+
 test "a withdrawn partition is released at once, while the other is still read" {
   var bench = reading_two()
   bench.answer([(0, first), (1, Grant { ..first, is_withdrawn: true })])
