@@ -23,6 +23,11 @@ pub type Coordinator {
   claim @partitions.size == @roster.topic_of.size and @plan.owners.size == @partitions.size
   claim @newest_stamps.size == @deadlines.size and @dropped_after.size == @deadlines.size
   claim every method { @roster == old @roster and @timing == old @timing }
+  // Only a heartbeat can change a saved position, and only a tick can change the plan.
+  claim every method except [receive] {
+    every partition, was in old @partitions { @partitions[partition].saved == was.saved }
+  }
+  claim every method except [tick, replan] { @plan == old @plan }
   // A partition is only ever planned for, or owned by, a consumer that subscribes to its topic.
   claim every partition, planned in @plan.owners {
     if planned is some(consumer) { @roster.may_read(consumer, partition) }
