@@ -2,7 +2,10 @@
 
 ## Open questions
 - **Can the coordinator crash?** SPEC.md speaks of members that come and go, so here only consumers crash. The coordinator, which holds the saved positions, can be unreachable but forgets nothing.
-- **Is a group "unchanged" when the network hides a live member?** The coordinator can't tell that from a crash. So a member that it hasn't heard for a whole timeout has left the group, and its partitions move.
+- **Is a group "unchanged" when the network hides a live member?** The coordinator can't tell that from a crash. So a member that it hasn't heard for a whole timeout has left the group, and its partitions move. With the default timings, ten steady consumers see about one such drop in ten minutes at 20% loss, five at 30%, and ninety at 50%. The alternative is never to drop anyone, and then a crashed member's partitions are never read again.
+- **After an outage, should members get their old partitions back?** Here a dropped member comes back as a newcomer. So if all are cut off and then healed, two can swap partitions, and the report counts no moves, since nobody had them in between. The alternative is to remember each partition's last owner, and let that break ties.
+- **Should a join wait for the same consumer's goodbye?** Here it doesn't. If `join` comes right after `leave`, and the delay varies, the join often overtakes the goodbye, and what wasn't saved is reread. The alternative is to hold the join back until the farewell or a timeout, so it wouldn't happen at its scripted time.
+- **How large can a group be?** SPEC.md gives no size. Planning takes time in proportion to the moves times the subscriptions, or worse if the moves form long chains. Doubling a group to 200 consumers that each subscribe to 200 topics of 100 partitions takes about 5s. Doubling a ring to 1,000 consumers, each sharing a topic of 20 partitions with the next, takes over a minute. More than that needs a planner that moves many partitions at a time.
 - **Does an even load come before staying put?** Here it does. The load is made as even as the subscriptions allow, and of the assignments that are that even, one with the fewest moves is chosen.
 
 ## Rules that must always hold
@@ -22,7 +25,7 @@
 - A consumer that leaves repeats its goodbye until it's answered, or until it joins again. If no goodbye arrives before word of the new join does, that's like a crash, and what it hadn't saved is reread.
 - A consumer that was dropped comes back only when it has had a reply since the drop, which takes one extra heartbeat, or when it joins again. So a late packet can't bring back one that has died.
 - A consumer whose lease ran out, but that wasn't dropped, carries on where it stopped and rereads nothing.
-- If a later assignment calls a move off after the owner has released the partition, the owner gets it back after a short pause.
+- If a later assignment calls a move off after the withdrawal was sent, the owner may still release the partition, and gets it back after a short pause.
 - A partition whose subscribers have all gone keeps its saved position until one joins.
 - A pause is a time when nobody reads a partition after somebody has. The wait for its first reader isn't one.
 - Of the assignments with the fewest moves, one that takes the fewest partitions from their owners is chosen, not counting those already on their way to a member. So a member gives up a partition that it's waiting for before one that it's reading, and a partition that was on its way to a member who has gone stays put if it can.
