@@ -5,7 +5,7 @@
 - **Is a group "unchanged" when the network hides a live member?** The coordinator can't tell that from a crash. So a member that it hasn't heard for a whole timeout has left the group, and its partitions move. With the default timings, ten steady consumers see about one such drop in ten minutes at 20% loss, five at 30%, and ninety at 50%. The alternative is never to drop anyone, and then a crashed member's partitions are never read again.
 - **After an outage, should members get their old partitions back?** Here a dropped member comes back as a newcomer. So if all are cut off and then healed, two can swap partitions, and the report counts no moves, since nobody had them in between. The alternative is to remember each partition's last owner, and let that break ties.
 - **Should a join wait for the same consumer's goodbye?** Here it doesn't. If `join` comes right after `leave`, and the delay varies, the join often overtakes the goodbye, and what wasn't saved is reread. The alternative is to hold the join back until the farewell or a timeout, so it wouldn't happen at its scripted time.
-- **How large can a group be?** SPEC.md gives no size. Planning takes time in proportion to the moves times the subscriptions, or worse if the moves form long chains. Doubling a group to 200 consumers that each subscribe to 200 topics of 100 partitions takes about 5s. Doubling a ring to 1,000 consumers, each sharing a topic of 20 partitions with the next, takes over a minute. More than that needs a planner that moves many partitions at a time.
+- **How large can a group be?** SPEC.md gives no size. Planning takes time in proportion to the moves times the subscriptions, or worse if the moves form long chains. Doubling a group to 200 consumers that each subscribe to 200 topics of 100 partitions takes about 5s. Doubling a ring to 1,000 consumers, each sharing a topic of 20 partitions with the next, takes over a minute. More than that needs a planner that moves many partitions at a time. Nor is there a limit on partitions, so a mistyped count can use up all the memory, where a limit would refuse it.
 - **Does an even load come before staying put?** Here it does. The load is made as even as the subscriptions allow, and of the assignments that are that even, one with the fewest moves is chosen.
 
 ## Rules that must always hold
