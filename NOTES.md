@@ -3,7 +3,6 @@
 ## Open questions
 - **Can the coordinator crash?** SPEC.md speaks of members that come and go, so here only consumers crash. The coordinator, which holds the saved positions, can be unreachable but forgets nothing.
 - **Is a group "unchanged" when the network hides a live member?** The coordinator can't tell that from a crash. So a member that it hasn't heard for a whole timeout has left the group, and its partitions move. With the default timings, ten steady consumers see about one such drop in ten minutes at 20% loss, five at 30%, and ninety at 50%. The alternative is never to drop anyone, and then a crashed member's partitions are never read again.
-- **After an outage, should members get their old partitions back?** Here a dropped member comes back as a newcomer. So if all are cut off and then healed, two can swap partitions, and the report counts no moves, since nobody had them in between. The alternative is to remember each partition's last owner, and let that break ties.
 - **Should a join wait for the same consumer's goodbye?** Here it doesn't. If `join` comes right after `leave`, and the delay varies, the join often overtakes the goodbye, and what wasn't saved is reread. The alternative is to hold the join back until the farewell or a timeout, so it wouldn't happen at its scripted time.
 - **How large can a group be?** SPEC.md gives no size. Planning takes time in proportion to the moves times the subscriptions, or worse if the moves form long chains. Doubling a group to 200 consumers that each subscribe to 200 topics of 100 partitions takes about 5s. Doubling a ring to 1,000 consumers, each sharing a topic of 20 partitions with the next, takes over a minute. More than that needs a planner that moves many partitions at a time. Nor is there a limit on partitions, so a mistyped count can use up all the memory, where a limit would refuse it.
 - **Does an even load come before staying put?** Here it does. The load is made as even as the subscriptions allow, and of the assignments that are that even, one with the fewest moves is chosen.
@@ -16,6 +15,8 @@
 5. No two consumers read a partition at once: it's withdrawn before it's granted.
 6. A rebalance never stops me reading a partition that stays mine.
 7. Once the group and the network are calm, every partition that a member subscribes to is being read, and the load is as even as it can be.
+8. Of the assignments with the most even load, one with the fewest moves is chosen, and the report counts every one of those moves.
+9. A consumer that gets a partition back starts exactly at the last saved position, and nothing that it says of its earlier time as owner can change that position.
 
 ## Other rules
 - Every partition's log starts at #0 and never runs out. A consumer reads one message from each of its partitions at every `pace`, however many it has.
@@ -29,7 +30,8 @@
 - A partition whose subscribers have all gone keeps its saved position until one joins.
 - A pause is a time when nobody reads a partition after somebody has. The wait for its first reader isn't one.
 - Of the assignments with the fewest moves, one that takes the fewest partitions from their owners is chosen, not counting those already on their way to a member. So a member gives up a partition that it's waiting for before one that it's reading, and a partition that was on its way to a member who has gone stays put if it can.
-- A move is a partition that one assignment gives to one member and the next gives to another.
+- A move is a partition that one assignment gives to one member and the next gives to another. If the previous assignment gave it to nobody, it's a move when it goes to anyone but its last owner, even if that isn't a member. One that has never been granted is then no move wherever it goes.
+- A partition's last owner is the consumer that the coordinator last granted it to, however that consumer went, and for the rest of the run. An assignment that never led to a grant doesn't count.
 - A refused save is reported only if it differs from the saved position.
 - A cut lasts until `heal`, even through a crash and a new join. Cutting a cut link, or healing a whole one, does nothing.
 - A scenario is refused if it uses a name before listing it, lists a name or a setting twice, joins a consumer that's running, crashes or leaves one that isn't, has a step out of order or not before `end`, or has a `timeout` no longer than its `heartbeat`. Times are whole milliseconds.

@@ -6,8 +6,9 @@ import ./events { Cause, Event, Kind, PartitionEvent }
 import ./ids { ConsumerId }
 import ./network { Conditions, Delay }
 import ./protocol { Timing }
+import ./report
 import ./roster { Roster }
-import ./scenario { Scenario, Step, Verb }
+import ./scenario { Names, Scenario, Step, Verb }
 import ./simulation { Simulation }
 
 // A small group fights over each partition, and a large one has long chains of moves.
@@ -49,6 +50,32 @@ fn random_script(edit rng: random.Rng, consumers: [ConsumerId]) -> List<Step> {
     if rng.below(consumers.size) < 4 { time += [0s, 100ms, 500ms, 1s, 3s][rng.below(5)] }
   }
 
+  then_calm(script, consumers)
+}
+
+// Twice, the whole group goes, each in its own way. Most come back together, and the rest come a
+// little later, or sit that round out.
+fn outage_script(edit rng: random.Rng, consumers: [ConsumerId]) -> List<Step> {
+  var script = List<Step>()
+  for id in consumers {
+    var way_back: Verb = :join
+    for start in [0s, 8s, 16s] {
+      if rng.chance(0.25) { continue }
+      arrival = start + [0s, 0s, 0s, 1s][rng.below(4)]
+      script.push(Step { time: arrival, action: :consumer(way_back, id) })
+      if start == 16s { break }
+
+      way_out = [Verb.leave, Verb.crash, Verb.cut][rng.below(3)]
+      departure = start + [3s, 3s, 3500ms, 4s][rng.below(4)]
+      script.push(Step { time: departure, action: :consumer(way_out, id) })
+      way_back = if way_out is :cut { :heal } else { :join }
+    }
+  }
+
+  then_calm(script.sorted_by(step => step.time), consumers)
+}
+
+fn then_calm(take script: List<Step>, consumers: [ConsumerId]) -> List<Step> {
   script.push(Step { time: calm_from, action: :network(Conditions {}) })
   for id in consumers {
     script.push(Step { time: calm_from, action: :consumer(:heal, id) })
@@ -79,9 +106,18 @@ fn random_scenario(seed: Int, scale: Scale) -> Scenario {
   }
 }
 
+fn outage_scenario(seed: Int, scale: Scale) -> Scenario {
+  var rng = random.new(seed + 1)
+  Scenario {
+    ..random_scenario(seed, scale),
+    script: outage_script(edit rng, up_to(scale.consumers)),
+  }
+}
+
 // What an onlooker knows about one partition.
 type Watch {
   owner: ConsumerId? = none,
+  last_granted_to: ConsumerId? = none,
   is_reassigned: Bool = false,  // Since the grant, some assignment has named another consumer.
   is_being_read: Bool = false,
   is_given_up: Bool = false,  // Since the grant, the owner has released it, left or crashed.
@@ -104,6 +140,7 @@ fn Watch.see(edit self, event: PartitionEvent, roster: Roster) {
       expect not @is_being_read                                                          // Rule 5
       @see_saved(event.position)
       @owner = event.consumer
+      @last_granted_to = event.consumer
       @is_reassigned = false
       @is_given_up = false
       @reached = none
@@ -179,6 +216,54 @@ fn expect_withdrawals(coordinator: Coordinator, previous: [ConsumerId?], events:
   }
 }
 
+// Rule 8, for the choice of a plan. Returns how many moves it makes.
+fn expect_fewest_moves(
+  coordinator: Coordinator,
+  previous: [ConsumerId?],
+  watches: [Watch],
+  edit reach: Reach,
+) -> Int {
+  (roster, plan) = (coordinator.roster, coordinator.plan)
+  sources = List.filled_by(previous.size, at => previous[at] else watches[at].last_granted_to)
+  present = coordinator.partitions.map(record => record.owner)
+  expect best_plan.is_best(roster, plan.members, sources, present, plan.owners)
+
+  var moves = 0, passed_over = Set<(ConsumerId, Size)>()
+  for partition, topic in roster.topic_of {
+    source = sources[partition] else continue
+    owner = plan.owners[partition] else continue
+    if owner != source { moves += 1 }
+    if previous[partition] is not none { continue }
+
+    // Whoever gets only some of its partitions of a topic back gets the lowest-numbered.
+    if owner == source {
+      expect not passed_over.has((source, topic))
+      reach.has_given_one_back = true
+    } else {
+      passed_over.add((source, topic))
+      if plan.members.has(source) { reach.has_passed_over_a_last_owner = true }
+    }
+  }
+
+  moves
+}
+
+// Rule 8, for the report. It has to count each assignment's moves, and add them up.
+fn expect_reported(scenario: Scenario, moves: [Int]) {
+  names = Names {
+    topics: List.filled_by(scenario.roster.topic_count, topic => "t{topic}"),
+    consumers: List.filled_by(scenario.roster.subscriptions.size, id => "c{id}"),
+  }
+
+  text = report.run(scenario, names)
+  for index, count in moves {
+    expect text.contains("ASSIGNMENT {index + 1}, with {count.with_noun("move", "moves")}\n")
+  }
+
+  assignments = moves.size.with_noun("assignment", "assignments")
+  expect text.contains("Totals\n  {assignments}, {moves.sum().with_noun("move", "moves")},")
+}
+
 // Rule 2. The coordinator can be wrong about who's there, so this doesn't take its word for it: a
 // process that had already ended when it was dropped is never a member again.
 type Graveyard { processes: Set<(ConsumerId, Size)> = Set() }
@@ -205,10 +290,12 @@ fn Graveyard.expect_no_ghost(self, coordinator: Coordinator) {
 type Reach {
   kinds: List<Kind> = [],
   has_called_off_a_release: Bool = false,  // The plan gave it back before the release had arrived.
+  has_given_one_back: Bool = false,
+  has_passed_over_a_last_owner: Bool = false,  // It was a member, but the load had to be even.
 }
 
 fn check_run(scenario: Scenario, edit reach: Reach) {
-  var simulation = Simulation(scenario), has_group_changed = false
+  var simulation = Simulation(scenario), has_group_changed = false, moves = List<Int>()
   var watches = List.filled(scenario.roster.topic_of.size, Watch {})
   var planned = simulation.coordinator.plan.owners, graveyard = Graveyard {}
   while simulation.advance() is some(events) {
@@ -225,10 +312,8 @@ fn check_run(scenario: Scenario, edit reach: Reach) {
         :assigned(assignment) => {
           expect has_group_changed  // Rule 2
           has_group_changed = false
-          present = simulation.coordinator.partitions.map(record => record.owner)
-          expect best_plan.is_best(
-            scenario.roster, assignment.members, planned, present, assignment.owners,
-          )
+          expect assignment == simulation.coordinator.plan
+          moves.push(expect_fewest_moves(simulation.coordinator, planned, watches, edit reach))
           expect_withdrawals(simulation.coordinator, planned, events)
           planned = assignment.owners
           for partition, edit watch in watches {
@@ -257,6 +342,7 @@ fn check_run(scenario: Scenario, edit reach: Reach) {
   }
 
   expect_settled(scenario, watches)
+  expect_reported(scenario, moves)
 }
 
 test "every rule holds through a storm, and the group settles after it" (seed: u32) {
@@ -267,6 +353,18 @@ test "every rule holds through a storm, and the group settles after it" (seed: u
 test "the same holds for a large group" (seed: u32) {
   var reach = Reach {}
   check_run(random_scenario(seed, :large), edit reach)
+}
+
+test "the same holds through outages of the whole group" (seed: u32, scale: Scale) {
+  var reach = Reach {}
+  check_run(outage_scenario(seed, scale), edit reach)
+}
+
+test "the outages give some partitions back, and can't give back others" {
+  var reach = Reach {}
+  scale = each(Scale.all)
+  for seed in 0..20 { check_run(outage_scenario(seed, scale), edit reach) }
+  expect reach.has_given_one_back and reach.has_passed_over_a_last_owner
 }
 
 test "the storms reach every kind of event" {
