@@ -3,13 +3,19 @@ import ./ids { ConsumerId, PartitionId, TopicId }
 import ./quotas { Supply }
 import ./roster { Roster }
 
+// Returns who can be given a partition without that being a move: whoever the last plan gave it to,
+// or if that was nobody, its last owner. If there's neither, it's no move wherever it goes.
+pub fn home(planned: ConsumerId?, last_owner: ConsumerId?) -> ConsumerId? {
+  planned else last_owner
+}
+
 // Shares the partitions out as evenly as the members' subscriptions allow, and subject to that,
-// leaves as many as possible where the `previous` plan put them. That plan may not have been
-// carried out yet, so a tie goes to the `present` owners. All the lists of owners are by partition.
+// gives as many as possible to their `homes`. The last plan may not have been carried out yet, so a
+// tie goes to the `present` owners. All the lists of owners are by partition.
 pub fn assign(
   roster: Roster,
   members: [ConsumerId],
-  previous: [ConsumerId?],
+  homes: [ConsumerId?],
   present: [ConsumerId?],
 ) -> List<ConsumerId?> {
   claim result.size == roster.topic_of.size
@@ -29,7 +35,7 @@ pub fn assign(
   }
 
   subscribers = subscribers_by_topic(roster, members)
-  holders = eligible(roster, subscribers, previous)
+  holders = eligible(roster, subscribers, homes)
   var settled = copy holders, stranded = eligible(roster, subscribers, present)
   for partition, holder in holders {
     if holder != present[partition] { settled[partition] = none }

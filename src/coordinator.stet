@@ -28,6 +28,12 @@ pub type Coordinator {
     every partition, was in old @partitions { @partitions[partition].saved == was.saved }
   }
   claim every method except [tick, replan] { @plan == old @plan }
+  // A partition's last owner is whoever it was last granted to, however that consumer went.
+  claim every method {
+    every partition, was in old @partitions {
+      @partitions[partition].last_owner == (@partitions[partition].owner else was.last_owner)
+    }
+  }
   // A partition is only ever planned for, or owned by, a consumer that subscribes to its topic.
   claim every partition, planned in @plan.owners {
     if planned is some(consumer) { @roster.may_read(consumer, partition) }
@@ -133,8 +139,12 @@ spec fn is_overdue(deadlines: [Time?], consumer: ConsumerId, now: Time) -> Bool 
 }
 
 fn Coordinator.replan(edit self, members: [ConsumerId], edit events: List<Event>) {
+  homes = List.filled_by(@partitions.size, partition => {
+    assignor.home(@plan.owners[partition], @partitions[partition].last_owner)
+  })
+
   present = @partitions.map(record => record.owner)
-  plan = Assignment { members, owners: assignor.assign(@roster, members, @plan.owners, present) }
+  plan = Assignment { members, owners: assignor.assign(@roster, members, homes, present) }
   events.push(:assigned(plan))
   for partition, record in @partitions {
     if record.owner is some(owner)

@@ -97,6 +97,23 @@ test "a dropped member comes back once it has had a reply since, or as a new pro
   expect bench.coordinator.members() == [ann]
 }
 
+test "a member that gets a partition back can't save what it read before it was dropped" {
+  var bench = ann_owns_both()
+  bench.beat(ann, [(0, Progress { epoch: 1, position: 4 })])
+  bench.tick_after(3s)
+  earlier = Progress { epoch: 1, position: 30, is_released: each(false, true) }
+  answered = Stamp { incarnation: 1, sequence: bench.sequence + 1 }
+  bench.beat(ann, [(0, earlier)])
+  _ = bench.deliver(Heartbeat { ..bench.heartbeat(ann, [(0, earlier)]), answered })
+  bench.tick_after(500ms)
+
+  // The first of these replies is lost, so she repeats herself when she's the owner again.
+  for _ in 0..2 {
+    expect bench.beat(ann, [(0, earlier)])
+      == [(0, Grant { epoch: 2, saved: 4 }), (1, Grant { epoch: 2, saved: 0 })]
+  }
+}
+
 test "a slow heartbeat's reply has the time that it was sent, but its deadline runs from arrival" {
   var bench = ann_owns_both()
   slow = bench.heartbeat(ann)

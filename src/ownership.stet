@@ -4,10 +4,13 @@ import ./protocol { Epoch, Position, Progress }
 
 pub type Ownership {
   pub readonly owner: ConsumerId? = none,
+  pub readonly last_owner: ConsumerId? = none,  // Who it was last granted to, even if that's over.
   pub readonly epoch: Epoch = 0,
   pub readonly saved: Position = 0,
 }
   claim every method { @saved >= old @saved and @epoch >= old @epoch }
+  claim if @owner is not none { @last_owner == @owner }
+  claim every method except [grant] { @last_owner == old @last_owner }
   // Each new owner has a new epoch, and only gets a partition that nobody owns.
   claim every method {
     @owner is none or @owner == old @owner or (old @owner is none and @epoch > old @epoch)
@@ -20,6 +23,7 @@ pub fn Ownership.grant(edit self, consumer: ConsumerId) {
   claim @owner == consumer and @epoch == old @epoch + 1 and @saved == old @saved
 
   @owner = consumer
+  @last_owner = consumer
   @epoch += 1
 }
 

@@ -10,7 +10,7 @@ import ./ids { ConsumerId, TopicId }
 pub data Supply {
   size: Size,
   subscribers: List<ConsumerId>,
-  held: List<Size>,  // How many the last plan gave each consumer. Only subscribers have any.
+  held: List<Size>,  // How many each consumer can have without a move. Only subscribers have any.
   // How many of those each already owns. Moving one stops its reader, so a tie spares them.
   settled: List<Size>,
   // How many each still owns that were on their way to a member who has gone. Those count as moves

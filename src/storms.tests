@@ -126,7 +126,7 @@ type Watch {
   read_up_to: Int = 0,
 }
 
-// Rule 4: the saved position only moves up, and only over what the present owner has read.
+// Rules 4 and 9: the saved position only moves up, and only over what the present owner has read.
 fn Watch.see_saved(edit self, position: Int) {
   if position == @saved { return }
   expect @owner is not none and @reached is some(reached) and @saved < position <= reached
@@ -148,7 +148,7 @@ fn Watch.see(edit self, event: PartitionEvent, roster: Roster) {
     :started => {
       expect @owner == event.consumer and not @is_being_read  // Rule 5
       expect not @is_given_up  // Rule 5, since word of it may reach the coordinator at any time.
-      expect event.position == (@reached else @saved)  // Rule 3
+      expect event.position == (@reached else @saved)  // Rules 3 and 9
       @is_being_read = true
       @reached = event.position
     }

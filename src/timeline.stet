@@ -1,5 +1,6 @@
 // Tells a run's story, a line at a time.
 import unicode
+import ./assignor
 import ./events { Assignment, Event, Kind, Membership }
 import ./ids { ConsumerId }
 import ./labels { Labels, seconds }
@@ -12,7 +13,8 @@ const time_width = 10
 pub type Timeline {
   labels: Labels,
   lines: List<Line> = [],
-  owners: List<ConsumerId?>,  // in the latest assignment
+  owners: List<ConsumerId?>,       // in the latest assignment
+  last_owners: List<ConsumerId?>,  // in the latest grants
   pub readonly assignment_count: Size = 0,
   pub readonly move_count: Size = 0,
 }
@@ -21,7 +23,8 @@ pub type Timeline {
 type Line { time: Time?, text: Text, items: List<Text> = [] }
 
 pub fn Timeline.new(labels: Labels) -> Timeline {
-  Timeline { labels, owners: List.filled(labels.partitions.size, none) }
+  unowned: List<ConsumerId?> = List.filled(labels.partitions.size, none)
+  Timeline { labels, owners: unowned, last_owners: unowned }
 }
 
 pub fn Timeline.add(edit self, now: Time, event: Event) {
@@ -31,6 +34,7 @@ pub fn Timeline.add(edit self, now: Time, event: Event) {
     :membership(id, change) => @say(now, membership_line(change, @labels.consumers[id]))
     :assigned(assignment) => @add_assignment(now, assignment)
     :partition(change) => {
+      if change.kind is :granted { @last_owners[change.partition] = change.consumer }
       text = partition_line(change.kind, @labels.consumers[change.consumer]) else return
       label = @labels.partitions[change.partition]
       @list(
@@ -101,7 +105,7 @@ fn Timeline.add_assignment(edit self, now: Time, assignment: Assignment) {
     }
 
     if previous != id { is_changed[id] = true }
-    if previous != id and previous is not none { moves += 1 }
+    if assignor.home(previous, @last_owners[partition]) is some(home) and home != id { moves += 1 }
     shares[id].push(if previous == id { label } else { "+{label}" })
   }
 
