@@ -156,6 +156,19 @@ test "each exit code" with scenarios {
   })
 }
 
+test "the topic that takes the partitions past 100,000 is a mistake" with scenarios {
+  with_tool(() => {
+    message = "a scenario can have at most 100,000 partitions, of all its topics together\n"
+    input = "topic orders 60000\ntopic audit 40000\ntopic refunds 1\nconsumer ann orders\nend 1s\n"
+    expect run_command("", input: input)
+      == CommandResult { exit_code: 1, stderr: "rebalance: line 3: {message}" }
+
+    mistyped = "topic orders 6000000000\nconsumer ann orders\nat 0s join ann\nend 1s\n"
+    expect run_command("", input: mistyped)
+      == CommandResult { exit_code: 1, stderr: "rebalance: line 1: {message}" }
+  })
+}
+
 test "a reader that goes away ends the tool with 141" with scenarios {
   with_tool(() => {
     process = start_command("crash")
