@@ -4,7 +4,7 @@
 - **Can the coordinator crash?** SPEC.md speaks of members that come and go, so here only consumers crash. The coordinator, which holds the saved positions, can be unreachable but forgets nothing.
 - **Is a group "unchanged" when the network hides a live member?** The coordinator can't tell that from a crash. So a member that it hasn't heard for a whole timeout has left the group, and its partitions move. With the default timings, ten steady consumers see about one such drop in ten minutes at 20% loss, five at 30%, and ninety at 50%. The alternative is never to drop anyone, and then a crashed member's partitions are never read again.
 - **Should a join wait for the same consumer's goodbye?** Here it doesn't. If `join` comes right after `leave`, and the delay varies, the join often overtakes the goodbye, and what wasn't saved is reread. The alternative is to hold the join back until the farewell or a timeout, so it wouldn't happen at its scripted time.
-- **How large can a group be?** SPEC.md gives no size. Planning takes time in proportion to the moves times the subscriptions, or worse if the moves form long chains. Doubling a group to 200 consumers that each subscribe to 200 topics of 100 partitions takes about 5s. Doubling a ring to 1,000 consumers, each sharing a topic of 20 partitions with the next, takes over a minute. More than that needs a planner that moves many partitions at a time. Nor is there a limit on partitions, so a mistyped count can use up all the memory, where a limit would refuse it.
+- **How large can a group be?** SPEC.md gives no size. Planning takes time in proportion to the moves times the subscriptions, or worse if the moves form long chains. Doubling a group to 200 consumers that each subscribe to 200 topics of 100 partitions takes about 5s. Doubling a ring to 1,000 consumers, each sharing a topic of 20 partitions with the next, takes over a minute. More than that needs a planner that moves many partitions at a time.
 - **Does an even load come before staying put?** Here it does. The load is made as even as the subscriptions allow, and of the assignments that are that even, one with the fewest moves is chosen.
 
 ## Rules that must always hold
@@ -35,4 +35,5 @@
 - A refused save is reported only if it differs from the saved position.
 - A cut lasts until `heal`, even through a crash and a new join. Cutting a cut link, or healing a whole one, does nothing.
 - A scenario is refused if it uses a name before listing it, lists a name or a setting twice, joins a consumer that's running, crashes or leaves one that isn't, has a step out of order or not before `end`, or has a `timeout` no longer than its `heartbeat`. Times are whole milliseconds.
-- There's no limit on a scenario's size, and one that doesn't fit in memory exits with 102.
+- A scenario may have at most 100,000 partitions, of all its topics together. The `topic` line that takes the total past that is refused at once, however long its number is.
+- Nothing else limits a scenario's size, and one that doesn't fit in memory exits with 102.

@@ -6,12 +6,16 @@ import ./protocol { Interval, Time, Timing }
 import ./roster { Roster }
 import ./scenario { Names, Scenario, Step, Verb }
 
+const max_partitions = 100_000  // of all topics together
+
 // The line is none for a mistake in the file as a whole.
 pub data Mistake { line: Int?, message: Text }
 
 type Problem { message: Text }
 
 pub fn parse(text: Str) -> (Scenario, Names) {
+  claim if succeeds { result.0.roster.topic_of.size <= 100_000 }
+
   var draft = Draft {}
   for index, line in text.trim_prefix("\u{feff}").lines() {
     words = line.cut('#').0.words().list()
@@ -34,6 +38,8 @@ type Draft {
   settings_seen: Set<Text> = Set(),
   running: Set<ConsumerId> = Set(),
 }
+  // This holds after a line that's refused too, so a huge count is never given its memory.
+  claim @roster.topic_of.size <= max_partitions
 
 table Directive | form: Str                | is_setting: Bool {
   topic         | "topic NAME PARTITIONS"  | false

@@ -1,3 +1,5 @@
+import random
+
 const whole = """
   # Every kind of line.
   topic orders 2
@@ -71,6 +73,31 @@ test mistake_in {
 
 test "a step needs a time, a known verb and a consumer" {
   expect mistake_in(each("at 1s", "at 1s join", "at 1s dance a")).starts_with("3: expected at TIME")
+}
+
+test "topics may add up to 100,000, and the line that goes past that is refused" (seed: u32) {
+  var rng = random.new(seed), text = "end 1s\n", room = 100_000
+  for topic in 0..rng.below(5) {
+    count = [1, room, rng.between(1, room)][rng.below(3)]
+    text.add("topic t{topic} {count}\n")
+    room -= count
+    if room == 0 { break }
+  }
+
+  expect parse(text).0.roster.topic_of.size == 100_000 - room
+  if room > 0 {
+    expect parse("{text}topic last {room}").0.roster.topic_of.size == 100_000
+  }
+
+  // One too many, and then numbers of every length, which needn't fit in an Int.
+  line = text.lines().size + 1
+  for zeros in 0..30 {
+    count = "{["", "+", "00"][rng.below(3)]}{room + 1}{"0".repeat(zeros)}"
+    expect parse("{text}topic last {count}\ntopic later 1") fails Mistake {
+      line,
+      message: "a scenario can have at most 100,000 partitions, of all its topics together",
+    }
+  }
 }
 
 test "a damaged file is read or refused, and never panics" (position: u16, new_byte: u8?) {
