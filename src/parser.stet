@@ -89,14 +89,22 @@ fn Draft.add_topic(edit self, words: [Str]) {
   [name, digits] = words else fail Directive.topic.misused()
   count = read_count(digits)
     else fail Problem { message: "'{digits}' isn't a number of partitions" }
+  if count > max_partitions - @roster.topic_of.size {
+    limit = max_partitions.with_commas()
+    fail Problem {
+      message: "a scenario can have at most {limit} partitions, of all its topics together",
+    }
+  }
+
   add_name(edit @names.topics, name)
   @roster.topic_of.grow_by(count, @roster.topic_count)
   @roster.topic_count += 1
 }
 
+// A number that's too long for a Size comes back as the largest, so it's still over the limit.
 fn read_count(word: Str) -> Size? {
-  count = try word.to_int()
-  if count >= 1 { Size.of(count) } else { none }
+  count = try word.trim_prefix("+").bytes.parse_size_clamped()
+  if count >= 1 { count } else { none }
 }
 
 fn Draft.add_consumer(edit self, words: [Str]) {

@@ -50,7 +50,10 @@ test mistake_in {
   "topic t 2"                   => "3: 't' is listed twice"
   "topic u"                     => "3: expected topic NAME PARTITIONS"
   "topic u 0"                   => "3: '0' isn't a number of partitions"
-  "topic u 9223372036854775807" => "3: '9223372036854775807' isn't a number of partitions"
+  "topic u 9223372036854775807" => "3: a scenario can have at most 100,000 partitions, of all its topics together"
+  "topic u -1"                  => "3: '-1' isn't a number of partitions"
+  "topic u ++1"                 => "3: '++1' isn't a number of partitions"
+  "topic u +1\nend 1s"          => "nothing"
   "topic \u{1b}[m 1"            => "3: a name can't have control characters"
   "consumer b"                  => "3: expected consumer NAME TOPIC..."
   "consumer b u"                => "3: no topic named 'u' is listed above"

@@ -1,0 +1,22 @@
+#!/bin/sh
+# Runs the most partitions that a scenario may have through an outage.
+set -eu
+
+cat > scenario <<'END'
+topic orders 60000
+topic audit 40000
+consumer ann orders audit
+consumer bob orders audit
+network delay 10ms
+at 0s join bob
+at 2s join ann
+at 5s cut ann bob
+at 10s heal ann bob
+end 12s
+END
+timeout 60 "$PROGRAM" scenario > out
+
+# Only ann's first join moves anything, and at the end every partition is being read by its owner.
+grep -qF '4 assignments, 50,000 moves' out || { tail -n 4 out; exit 1; }
+read_count=$(sed -n '/^At the end/,/^$/p' out | awk '$1 ~ /\// && $2 == $3 && $2 != "(nobody)"' | wc -l)
+[ "$read_count" -eq 100000 ] || { echo "only $read_count partitions are being read"; exit 1; }
