@@ -1,5 +1,5 @@
 #!/bin/sh
-# Runs the most partitions that a scenario may have through an outage.
+# Runs the most partitions that a scenario may have through an outage, and then tries one more.
 set -eu
 
 cat > scenario <<'END'
@@ -20,3 +20,10 @@ timeout 60 "$PROGRAM" scenario > out
 grep -qF '4 assignments, 50,000 moves' out || { tail -n 4 out; exit 1; }
 read_count=$(sed -n '/^At the end/,/^$/p' out | awk '$1 ~ /\// && $2 == $3 && $2 != "(nobody)"' | wc -l)
 [ "$read_count" -eq 100000 ] || { echo "only $read_count partitions are being read"; exit 1; }
+
+# One partition too many is refused at once, however many topics it takes to get there.
+seq -f 'topic t%g 1' 100001 > scenario
+code=0
+timeout 5 "$PROGRAM" scenario > out 2> err || code=$?
+[ "$code" = 1 ] && [ ! -s out ] && grep -q 'line 100001: .* 100,000 ' err \
+  || { echo "expected line 100001 to be refused, but got exit code $code: $(cat err)"; exit 1; }
