@@ -28,7 +28,8 @@ pub fn parse(text: Str) -> (Scenario, Names) {
 }
 
 type Draft {
-  names: Names = Names {},
+  topic_ids: Map<Text, TopicId> = Map(),
+  consumer_ids: Map<Text, ConsumerId> = Map(),
   roster: Roster = Roster { topic_count: 0, topic_of: [], subscriptions: [] },
   timing: Timing = Timing {},
   conditions: Conditions = Conditions {},
@@ -96,7 +97,7 @@ fn Draft.add_topic(edit self, words: [Str]) {
     }
   }
 
-  add_name(edit @names.topics, name)
+  add_name(edit @topic_ids, name)
   @roster.topic_of.grow_by(count, @roster.topic_count)
   @roster.topic_count += 1
 }
@@ -109,23 +110,23 @@ fn read_count(word: Str) -> Size? {
 
 fn Draft.add_consumer(edit self, words: [Str]) {
   [name, _, ..] = words else fail Directive.consumer.misused()
-  add_name(edit @names.consumers, name)
+  add_name(edit @consumer_ids, name)
   var topics = List<TopicId>()
-  for topic in words[1..] { topics.push_unique(look_up(@names.topics, topic, "topic")) }
+  for topic in words[1..] { topics.push_unique(look_up(@topic_ids, topic, "topic")) }
   @roster.subscriptions.push(topics)
 }
 
-fn add_name(edit names: List<Text>, name: Str) {
+fn add_name(edit ids: Map<Text, Size>, name: Str) {
   if name.char_list().any(char => char.is_unsafe_to_print()) {
     fail Problem { message: "a name can't have control characters" }
   }
 
-  if names.has(name) { fail Problem { message: "'{name}' is listed twice" } }
-  names.push(name)
+  if ids.has(name) { fail Problem { message: "'{name}' is listed twice" } }
+  ids[name] = ids.size
 }
 
-fn look_up(names: [Text], name: Str, kind: Str) -> Size {
-  names.find(name) else fail Problem { message: "no {kind} named '{name}' is listed above" }
+fn look_up(ids: Map<Text, Size>, name: Str, kind: Str) -> Size {
+  ids.get(name) else fail Problem { message: "no {kind} named '{name}' is listed above" }
 }
 
 fn Draft.add_steps(edit self, words: [Str]) {
@@ -143,7 +144,7 @@ fn Draft.add_steps(edit self, words: [Str]) {
   verb = Verb.from_name(what) else fail Directive.at.misused()
   if words.size == 2 { fail Directive.at.misused() }
   for name in words[2..] {
-    consumer = look_up(@names.consumers, name, "consumer")
+    consumer = look_up(@consumer_ids, name, "consumer")
     match verb {
       :join => if not @running.add(consumer) {
         fail Problem { message: "{name} is already running" }
@@ -229,6 +230,6 @@ fn Draft.finish(self) -> (Scenario, Names) {
       script: @script,
       end,
     },
-    @names,
+    Names { topics: @topic_ids.keys(), consumers: @consumer_ids.keys() },
   )
 }
