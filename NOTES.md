@@ -1,11 +1,7 @@
 # Notes
 
 ## Open questions
-- **Can the coordinator crash?** SPEC.md speaks of members that come and go, so here only consumers crash. The coordinator, which holds the saved positions, can be unreachable but forgets nothing.
-- **Is a group "unchanged" when the network hides a live member?** The coordinator can't tell that from a crash. So a member that it hasn't heard for a whole timeout has left the group, and its partitions move. With the default timings, ten steady consumers see about one such drop in ten minutes at 20% loss, five at 30%, and ninety at 50%. The alternative is never to drop anyone, and then a crashed member's partitions are never read again.
-- **Should a join wait for the same consumer's goodbye?** Here it doesn't. If `join` comes right after `leave`, and the delay varies, the join often overtakes the goodbye, and what wasn't saved is reread. The alternative is to hold the join back until the farewell or a timeout, so it wouldn't happen at its scripted time.
-- **How large can a group be?** SPEC.md gives no size. Planning takes time in proportion to the moves times the subscriptions, or worse if the moves form long chains. Doubling a group to 200 consumers that each subscribe to 200 topics of 100 partitions takes about 5s. Doubling a ring to 1,000 consumers, each sharing a topic of 20 partitions with the next, takes over a minute. More than that needs a planner that moves many partitions at a time.
-- **Does an even load come before staying put?** Here it does. The load is made as even as the subscriptions allow, and of the assignments that are that even, one with the fewest moves is chosen.
+None.
 
 ## Rules that must always hold
 1. A partition goes only to a consumer that subscribes to its topic.
@@ -19,6 +15,14 @@
 9. A consumer that gets a partition back starts exactly at the last saved position, and nothing that it says of its earlier time as owner can change that position.
 
 ## Other rules
+The owner has settled these five:
+- The coordinator doesn't crash. It can be unreachable, but forgets nothing.
+- A member that hasn't been heard for a timeout has left the group, even if only the network hid it, and so its partitions move.
+- A join happens at its scripted time, and doesn't wait for the same consumer's goodbye.
+- An even load comes before staying put. The load is made as even as the subscriptions allow.
+- Planning is fast enough, and there's no limit on consumers.
+
+The rest:
 - Every partition's log starts at #0 and never runs out. A consumer reads one message from each of its partitions at every `pace`, however many it has.
 - A member's load is its number of partitions, of all topics together.
 - The coordinator drops silent members and makes its plan once per `heartbeat`, so changes within one interval share a rebalance.
