@@ -13,6 +13,10 @@ None.
 7. Once the group and the network are calm, every partition that a member subscribes to is being read, and the load is as even as it can be.
 8. Of the assignments with the most even load, one with the fewest moves is chosen, and the report counts every one of those moves.
 9. A consumer that gets a partition back starts exactly at the last saved position, and nothing that it says of its earlier time as owner can change that position.
+10. No message is read before it's written, and no saved position is past the end of its log.
+11. A consumer with a speed reads at most one message a turn, and a busy partition never keeps a quiet one waiting for more than one round.
+12. `traffic` and `speed` change no assignment, pause or packet count, and a scenario with neither has nothing about them in its report.
+13. Messages that nobody reads cost no time or memory.
 
 ## Other rules
 The owner has settled these five:
@@ -23,7 +27,15 @@ The owner has settled these five:
 - Planning is fast enough, and there's no limit on consumers.
 
 The rest:
-- Every partition's log starts at #0 and never runs out. A consumer reads one message from each of its partitions at every `pace`, however many it has.
+- Every partition's log starts at #0. If any `traffic` step names a topic or one of its partitions, all that topic's partitions start the run empty, at 0/s. The others never run out.
+- A rate of N/s from time T means one at T + k/N seconds, for k = 0, 1, 2 and so on, rounded down to the millisecond. A later step replaces the rate and starts the count again, even if the rate is the same.
+- Within a millisecond, steps come first, then writes, then reads, and then packets arrive. So a grant that arrives in the millisecond of a turn is too late for it. Nothing happens at `end` itself.
+- `traffic` is a whole number from 0 to 100,000 a second, for each partition that it names, and `speed` is one from 1 to 1,000. They're written without commas.
+- A name in a `traffic` step is a topic if one of that name is listed above the step. Otherwise it's a partition, spelled as in the report, so `orders/01` is a mistake.
+- A consumer with no speed reads one message at every `pace` from each of its partitions that has one for it, however many it has.
+- A consumer with a speed reads one message in all at each turn. It goes round its partitions in the order of "At the end", from the one after the last that it read in a turn, and passes over any that it isn't reading or that has no message for it. A turn with nothing to read is lost, and a reread takes a turn.
+- A speed may be set while the consumer isn't running, and lasts through crashes and leaves. Each join starts the count again, and the round from the first partition. A new speed or a rebalance keeps the place in the round.
+- A partition's backlog is its messages that have been written and never read, counted after each millisecond's reads. A message waits from its writing to its first read, or to `end`.
 - A member's load is its number of partitions, of all topics together.
 - The coordinator drops silent members and makes its plan once per `heartbeat`, so changes within one interval share a rebalance.
 - A consumer that crashes and joins again before it's dropped gets the same partitions back, from their saved positions. That's no change to the group.
@@ -32,7 +44,7 @@ The rest:
 - A consumer whose lease ran out, but that wasn't dropped, carries on where it stopped and rereads nothing.
 - If a later assignment calls a move off after the withdrawal was sent, the owner may still release the partition, and gets it back after a short pause.
 - A partition whose subscribers have all gone keeps its saved position until one joins.
-- A pause is a time when nobody reads a partition after somebody has. The wait for its first reader isn't one.
+- A pause is a time when nobody reads a partition after somebody has. The wait for its first reader isn't one, and a reader that has caught up is still the reader.
 - Of the assignments with the fewest moves, one that takes the fewest partitions from their owners is chosen, not counting those already on their way to a member. So a member gives up a partition that it's waiting for before one that it's reading, and a partition that was on its way to a member who has gone stays put if it can.
 - A move is a partition that one assignment gives to one member and the next gives to another. If the previous assignment gave it to nobody, it's a move when it goes to anyone but its last owner, even if that isn't a member. One that has never been granted is then no move wherever it goes.
 - A partition's last owner is the consumer that the coordinator last granted it to, however that consumer went, and for the rest of the run. An assignment that never led to a grant doesn't count.
