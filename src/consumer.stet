@@ -2,6 +2,7 @@
 // latest answered heartbeat. The coordinator counts the same timeout from when that heartbeat
 // arrived, so a consumer that's cut off has always stopped before its partitions are given away.
 import ./events { Cause, Event, Kind, PartitionEvent }
+import ./feed { Feeds }
 import ./ids { ConsumerId, PartitionId }
 import ./protocol { Epoch, Grant, Heartbeat, Position, Progress, Reply, Stamp, Time, Timing }
 
@@ -63,8 +64,9 @@ pub fn Consumer.next_tick(self) -> Time {
   if @lease_end is some(end) { min(next, end) } else { next }
 }
 
-// Reads a message from each partition if that's due, and returns a heartbeat if one is due.
-pub fn Consumer.tick(edit self, now: Time, edit events: List<Event>) -> Heartbeat? {
+// Reads a message from each partition that has one if that's due, and returns a heartbeat if one is
+// due.
+pub fn Consumer.tick(edit self, now: Time, feeds: Feeds, edit events: List<Event>) -> Heartbeat? {
   spec has_lapsed = old @lease_end is some(end) and end <= now
   spec is_read_due = now >= old @next_read
 
@@ -75,15 +77,20 @@ pub fn Consumer.tick(edit self, now: Time, edit events: List<Event>) -> Heartbea
   claim @next_heartbeat
     == if result is none { old @next_heartbeat } else { now + @timing.heartbeat }
 
-  // Under a live lease it moves on by just one message, and only where it's reading. Once the lease
-  // is over it reads nothing.
+  // Under a live lease it moves on by just one message, and only where it's reading and that
+  // message has been written. Once the lease is over it reads nothing.
   claim every partition, _ in @holdings { (old @holdings).has(partition) }
   claim every partition, was in old @holdings {
     @holdings.get(partition) is some(holding)
       and holding.epoch == was.epoch
       and holding.state == (if was.state is :reading and has_lapsed { :waiting } else { was.state })
       and holding.position
-        == was.position + (if holding.state is :reading and is_read_due { 1 } else { 0 })
+        == was.position
+          + (if is_read_due and can_read(was, partition, feeds, now) and not has_lapsed {
+            1
+          } else {
+            0
+          })
   }
 
   // It passes over no message without reading it, and reads no other.
@@ -127,7 +134,7 @@ pub fn Consumer.tick(edit self, now: Time, edit events: List<Event>) -> Heartbea
   if now >= @next_read {
     @next_read = now + @timing.pace
     for partition, edit holding in @holdings {
-      if holding.state is not :reading { continue }
+      if not has_message(feeds, partition, holding, now) { continue }
       events.push(describe(:consumed, @id, partition, holding))
       holding.position += 1
     }
@@ -155,6 +162,14 @@ pub fn Consumer.tick(edit self, now: Time, edit events: List<Event>) -> Heartbea
     is_leaving: @phase is not :running,
     progress: Map.of_pairs(progress),
   }
+}
+
+spec fn can_read(holding: Holding, partition: PartitionId, feeds: Feeds, now: Time) -> Bool {
+  holding.state is :reading and feeds.is_written(partition, holding.position, now)
+}
+
+fn has_message(feeds: Feeds, partition: PartitionId, holding: Holding, now: Time) -> Bool {
+  holding.state is :reading and feeds.is_written(partition, holding.position, now)
 }
 
 spec fn reports(progress: Map<PartitionId, Progress>, holdings: Map<PartitionId, Holding>) -> Bool {

@@ -1,5 +1,8 @@
+import ./feed { Feed }
+
 type Bench {
   consumer: Consumer,
+  feeds: Feeds = Feeds {},
   now: Time = 0s,
   sent: List<Heartbeat> = [],
   events: List<Event> = [],
@@ -7,7 +10,7 @@ type Bench {
 
 fn Bench.run_until(edit self, end: Time) {
   while @consumer.next_tick() <= end {
-    if @consumer.tick(@consumer.next_tick(), edit @events) is some(heartbeat) {
+    if @consumer.tick(@consumer.next_tick(), @feeds, edit @events) is some(heartbeat) {
       @sent.push(heartbeat)
     }
   }
@@ -58,6 +61,22 @@ test "it reads and checks in as often as its timing says" {
   bench.run_until(210ms)
   expect bench.sent.map(heartbeat => (heartbeat.sent_at, heartbeat.progress.get(0)?.position))
     == [(0s, none), (70ms, 12), (140ms, 14), (210ms, 17)]
+}
+
+test "it reads a message in the millisecond that it's written, and waits where it has caught up" {
+  var feed = Feed()
+  feed.set_rate(0s, 2)
+  var bench = Bench {
+    consumer: Consumer(0, 1, Timing {}, 0s),
+    feeds: Feeds { by_partition: [Frozen.of(feed), none] },
+  }
+
+  bench.run_until(0s)
+  bench.answer([(0, Grant { epoch: 1, saved: 0 }), (1, first)])
+  bench.run_until(999ms)
+  expect bench.consumer.holdings.get(0) == Holding { epoch: 1, position: 2, state: :reading }
+  bench.run_until(1s)
+  expect bench.consumer.holdings.values().map(holding => holding.position) == [3, 20]
 }
 
 test "a withdrawn partition is released at once, while the other is still read" {

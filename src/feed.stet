@@ -1,7 +1,9 @@
 // When each of a partition's messages is written. That's worked out from the rates whenever it's
 // asked for, so a message that nobody reads costs nothing.
-import ./protocol { Time }
+import ./ids { PartitionId, TopicId }
+import ./protocol { Position, Time }
 import ./rate { WriteRate }
+import ./scenario { Scenario }
 
 // It starts empty, at 0/s.
 pub type Feed { stretches: List<Stretch> = [] }
@@ -30,4 +32,49 @@ pub fn Feed.time_of(self, position: Int) -> Time? {
   stretch = try @stretches[..begun].last()
   if stretch.per_second == 0 { return none }
   stretch.from + rate.offset_of(stretch.per_second, position - stretch.first)
+}
+
+// The feeds of the partitions that start empty. Any other partition never runs out.
+pub data Feeds { by_partition: List<Frozen<Feed>?> = [] }
+
+// A topic's partitions share one feed, apart from those that a step names by themselves. So a step
+// for a large topic is stored once.
+type TopicFeeds {
+  common: Frozen<Feed> = Frozen.of(Feed()),
+  own: Map<PartitionId, Frozen<Feed>> = Map(),
+}
+
+pub fn Feeds.new(scenario: Scenario) -> Feeds {
+  var topics = Map<TopicId, TopicFeeds>()
+  for step in scenario.script {
+    :traffic(target, per_second) = step.action else continue
+    match target {
+      :topic(id) => {
+        edit topic = topics.get_or_insert(id, TopicFeeds {})
+        topic.common.edit_value(feed => feed.set_rate(step.time, per_second))
+        for _, edit own in topic.own {
+          own.edit_value(feed => feed.set_rate(step.time, per_second))
+        }
+      }
+      :partition(id) => {
+        edit topic = topics.get_or_insert(scenario.roster.topic_of[id], TopicFeeds {})
+        edit own = topic.own.get_or_insert(id, topic.common)
+        own.edit_value(feed => feed.set_rate(step.time, per_second))
+      }
+    }
+  }
+
+  var by_partition: List<Frozen<Feed>?> = List.filled(scenario.roster.topic_of.size, none)
+  for partition, id in scenario.roster.topic_of {
+    topic = topics.get(id) else continue
+    by_partition[partition] = topic.own.get(partition) else topic.common
+  }
+
+  Feeds { by_partition }
+}
+
+// Says whether the message at this position has been written, by the end of this millisecond.
+pub fn Feeds.is_written(self, partition: PartitionId, position: Position, now: Time) -> Bool {
+  some(some(feed)) = @by_partition.get(partition) else return true
+  feed.time_of(position) is some(time) and time <= now
 }

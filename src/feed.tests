@@ -1,4 +1,5 @@
 import random
+import ./parser
 
 test "a later rate starts the count again, and comes before the write that was due then" {
   var feed = Feed()
@@ -34,4 +35,19 @@ test "a feed agrees with a log that's written one message at a time" (seed: u32)
       count += 1
     }
   }
+}
+
+test "a step for one partition empties its whole topic, and a step for a topic sets them all" {
+  (scenario, _) = parser.parse("""
+    topic orders 3
+    topic refunds 2
+    topic audit 1
+    at 0s traffic orders 1/s
+    at 1s traffic orders/1 refunds/0 10/s
+    at 2s traffic orders 100/s
+    end 3s
+    """)
+
+  counts: List<Int?> = [102, 111, 102, 20, 0, none]
+  expect Feeds(scenario).by_partition.map(feed => feed?.written_before(3s)) == counts
 }

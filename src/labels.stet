@@ -2,9 +2,10 @@
 import ./ids { ConsumerId }
 import ./protocol { Time }
 import ./roster { Roster }
-import ./scenario { Names }
+import ./scenario { Names, Target }
 
 pub data Labels {
+  topics: List<Text>,
   partitions: List<Text>,  // such as orders/2
   consumers: List<Text>,
 }
@@ -16,11 +17,18 @@ pub fn Labels.new(roster: Roster, names: Names) -> Labels {
     counts[topic] += 1
   }
 
-  Labels { partitions, consumers: names.consumers }
+  Labels { topics: names.topics, partitions, consumers: names.consumers }
 }
 
 pub fn Labels.consumer_or_nobody(self, consumer: ConsumerId?) -> Text {
   if consumer is some(id) { @consumers[id] } else { "(nobody)" }
+}
+
+pub fn Labels.target(self, target: Target) -> Text {
+  match target {
+    :topic(id) => @topics[id]
+    :partition(id) => @partitions[id]
+  }
 }
 
 pub fn seconds(time: Time) -> Text { "{time.ms() / 1000}.{(time.ms() % 1000).zero_pad(3)}s" }

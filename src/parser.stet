@@ -3,8 +3,9 @@ import time
 import ./ids { ConsumerId, TopicId }
 import ./network { Conditions, Delay, Percent }
 import ./protocol { Interval, Time, Timing }
+import ./rate { WriteRate }
 import ./roster { Roster }
-import ./scenario { Names, Scenario, Step, Verb }
+import ./scenario { Names, Scenario, Step, Target, Verb }
 
 const max_partitions = 100_000  // of all topics together
 
@@ -45,7 +46,7 @@ type Draft {
 table Directive | form: Str                | is_setting: Bool {
   topic         | "topic NAME PARTITIONS"  | false
   consumer      | "consumer NAME TOPIC..." | false
-  at            | "at TIME join|leave|crash|cut|heal CONSUMER..., or at TIME network ..." | false
+  at            | "at TIME join|leave|crash|cut|heal CONSUMER..., at TIME traffic NAME... N/s, or at TIME network ..." | false
   network       | "network [loss N%] [duplicates N%] [delay TIME..TIME]" | true
   heartbeat     | "heartbeat TIME"         | true
   timeout       | "timeout TIME"           | true
@@ -141,6 +142,11 @@ fn Draft.add_steps(edit self, words: [Str]) {
     return
   }
 
+  if what == "traffic" {
+    @add_traffic(moment, words[2..])
+    return
+  }
+
   verb = Verb.from_name(what) else fail Directive.at.misused()
   if words.size == 2 { fail Directive.at.misused() }
   for name in words[2..] {
@@ -158,6 +164,34 @@ fn Draft.add_steps(edit self, words: [Str]) {
     @script.push(Step { time: moment, action: :consumer(verb, consumer) })
   }
 }
+
+fn Draft.add_traffic(edit self, moment: Time, words: [Str]) {
+  [_, .., last] = words else fail Problem { message: "expected at TIME traffic NAME... N/s" }
+  rate = read_write_rate(last)
+  for name in words[..words.size - 1] {
+    target = @find_target(name)
+      else fail Problem { message: "no topic or partition named '{name}' is listed above" }
+    @script.push(Step { time: moment, action: :traffic(target, rate) })
+  }
+}
+
+// A topic's name may have a slash in it, and then it comes before a partition's.
+fn Draft.find_target(self, name: Str) -> Target? {
+  if @topic_ids.get(name) is some(topic) { return :topic(topic) }
+  (topic_name, some(digits)) = name.cut_last('/') else return none
+  topic = try @topic_ids.get(topic_name)
+  number = try digits.to_int()
+  first = @roster.topic_of.partition_point(each => each < topic)
+  end = @roster.topic_of.partition_point(each => each <= topic)
+  if 0 <= number < end - first and digits == "{number}" { :partition(first + number) } else { none }
+}
+
+fn read_write_rate(word: Str) -> WriteRate {
+  if read_per_second(word) is some(number) and WriteRate.of(number) is some(rate) { return rate }
+  fail Problem { message: "'{word}' isn't a whole rate from 0/s to 100000/s" }
+}
+
+fn read_per_second(word: Str) -> Int? { (try word.strip_suffix("/s")).to_int() }
 
 fn read_conditions(words: [Str]) -> Conditions {
   var conditions = Conditions {}, seen = Set<Text>()

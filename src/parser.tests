@@ -1,4 +1,5 @@
 import random
+import ./scenario { Action }
 
 const whole = """
   # Every kind of line.
@@ -15,6 +16,7 @@ const whole = """
   at 0s join ann bob
   at 2s network delay 0ms
   at 2s crash bob
+  at 3s traffic orders refunds/0 10/s
   end 1h
   """
 
@@ -31,6 +33,8 @@ test "every kind of line is read" {
       Step { time: 0s, action: :consumer(:join, 1) },
       Step { time: 2s, action: :network(Conditions { delay: Delay { least: 0s, most: 0s } }) },
       Step { time: 2s, action: :consumer(:crash, 1) },
+      Step { time: 3s, action: :traffic(:topic(0), 10) },
+      Step { time: 3s, action: :traffic(:partition(2), 10) },
     ],
     end: 1h,
   }
@@ -76,6 +80,31 @@ test mistake_in {
 
 test "a step needs a time, a known verb and a consumer" {
   expect mistake_in(each("at 1s", "at 1s join", "at 1s dance a")).starts_with("3: expected at TIME")
+}
+
+test "traffic needs a name, and a whole rate from 0 to 100,000" {
+  expect mistake_in("at 1s traffic t {each(0, 100_000)}/s\nend 2s") == "nothing"
+  expect mistake_in("at 1s traffic {each("", "t", "1/s")}")
+    == "3: expected at TIME traffic NAME... N/s"
+  word = each("100001/s", "-1/s", "1.5/s", "1,000/s", "10", "10/m", "/s", "99999999999999999999/s")
+  expect mistake_in("at 1s traffic t {word}")
+    == "3: '{word}' isn't a whole rate from 0/s to 100000/s"
+}
+
+test "traffic to an unknown topic or partition is a mistake" {
+  name = each("a", "t/1", "u/2", "u/-1", "u/01", "u/", "u/0/0", "v/0", "u/9223372036854775807")
+  expect mistake_in("topic u 2\nat 1s traffic t {name} 1/s\ntopic v 1")
+    == "4: no topic or partition named '{name}' is listed above"
+}
+
+test "a name that could be a topic or a partition is the topic" {
+  (scenario, _) = parse("topic t 2\ntopic t/1 2\nat 0s traffic t/0 t/1 t/1/1 5/s\nend 1s")
+  actions: List<Action> = [
+    :traffic(:partition(0), 5),
+    :traffic(:topic(1), 5),
+    :traffic(:partition(3), 5),
+  ]
+  expect scenario.script.map(step => step.action) == actions
 }
 
 test "topics may add up to 100,000, and the line that goes past that is refused" (seed: u32) {

@@ -1,7 +1,8 @@
 // All that a run is made from.
-import ./ids { ConsumerId }
+import ./ids { ConsumerId, PartitionId, TopicId }
 import ./network { Conditions }
 import ./protocol { Time, Timing }
+import ./rate { WriteRate }
 import ./roster { Roster }
 
 pub data Scenario {
@@ -15,7 +16,9 @@ pub data Scenario {
 
 pub data Step { time: Time, action: Action }
 
-pub type Action = consumer(Verb, ConsumerId) | network(Conditions)
+pub type Action = consumer(Verb, ConsumerId) | network(Conditions) | traffic(Target, WriteRate)
+
+pub type Target = topic(TopicId) | partition(PartitionId)
 pub type Verb = join | leave | crash | cut | heal
 
 // What the user calls each topic and consumer. Only the report needs these.

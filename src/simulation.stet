@@ -4,6 +4,7 @@ import ./consumer { Consumer }
 import ./coordinator { Coordinator }
 import ./coverage
 import ./events { Event }
+import ./feed { Feeds }
 import ./ids { ConsumerId, PartitionId }
 import ./network { Network }
 import ./protocol { Heartbeat, Reply, Time }
@@ -16,6 +17,7 @@ pub type Simulation {
   pub readonly now: Time = 0s,
   pub readonly coordinator: Coordinator,
   pub readonly network: Network,
+  pub readonly feeds: Feeds,
   // By consumer, and none for one that has no process.
   pub readonly consumers: List<Consumer?>,
   // For proofs, what had happened by each consumer's tick, with repeats. It includes every read.
@@ -101,6 +103,7 @@ pub fn Simulation.new(scenario: Scenario) -> Simulation {
     scenario,
     coordinator: Coordinator(scenario.roster, scenario.timing),
     network: Network(scenario.conditions, scenario.seed),
+    feeds: Feeds(scenario),
     consumers: List.filled(scenario.roster.subscriptions.size, none),
   }
 }
@@ -141,6 +144,7 @@ fn Simulation.perform(edit self, action: Action, edit events: List<Event>) {
   events.push(:scripted(action))
   match action {
     :network(conditions) => @network.conditions = conditions
+    :traffic(_, _) => {}  // The feeds have had every rate from the start.
     :consumer(:cut, id) => @network.cut(id)
     :consumer(:heal, id) => @network.heal(id)
     :consumer(:leave, id) => if edit @consumers[id] is some(consumer) {
@@ -166,7 +170,7 @@ fn Simulation.kill(edit self, id: ConsumerId, edit events: List<Event>) {
 fn Simulation.tick_consumer(edit self, id: ConsumerId, edit events: List<Event>) {
   edit consumer = @consumers[id] else return
   if consumer.next_tick() > @now { return }
-  due = consumer.tick(@now, edit events)
+  due = consumer.tick(@now, @feeds, edit events)
   @ticked = proof_only(@ticked + events)
 
   // These make the proof quicker.

@@ -31,6 +31,9 @@ pub fn Timeline.add(edit self, now: Time, event: Event) {
   match event {
     :scripted(:consumer(verb, id)) => @say(now, "* {@labels.consumers[id]} {verb_phrase(verb)}")
     :scripted(:network(conditions)) => @say(now, "* the network now has {describe(conditions)}")
+    :scripted(:traffic(target, rate)) => {
+      @say(now, "* traffic to {@labels.target(target)} is now {rate.with_commas()}/s")
+    }
     :membership(id, change) => @say(now, membership_line(change, @labels.consumers[id]))
     :assigned(assignment) => @add_assignment(now, assignment)
     :partition(change) => {

@@ -41,3 +41,11 @@ test "only what one node does at one time shares a line" {
     "    2.000s  bob starts reading: u/0 at #7",
   ]
 }
+
+test "a traffic step names its topic or its partition" {
+  var timeline = new_timeline()
+  timeline.add(1s, :scripted(:traffic(:topic(1), 100_000)))
+  timeline.add(1s, :scripted(:traffic(:partition(1), 0)))
+  expect timeline.text().lines()
+    == ["    1.000s  * traffic to u is now 100,000/s", "    1.000s  * traffic to t/1 is now 0/s"]
+}
