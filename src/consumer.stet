@@ -5,6 +5,7 @@ import ./events { Cause, Event, Kind, PartitionEvent }
 import ./feed { Feeds }
 import ./ids { ConsumerId, PartitionId }
 import ./protocol { Epoch, Grant, Heartbeat, Position, Progress, Reply, Stamp, Time, Timing }
+import ./rate { Speed }
 
 pub type Consumer {
   pub readonly id: ConsumerId,
@@ -13,9 +14,11 @@ pub type Consumer {
   pub readonly newest_answered: Stamp,
   next_heartbeat: Time,
   next_read: Time,
+  turns: Turns? = none,                // These replace the pace, once it has a speed.
+  last_in_round: PartitionId? = none,  // The last that it read in a turn.
   pub readonly lease_end: Time? = none,
   pub readonly phase: Phase = :running,
-  pub readonly holdings: Map<PartitionId, Holding> = Map(),
+  pub readonly holdings: Map<PartitionId, Holding> = Map(),  // in the order of the last reply
 }
   // It only reads while it's running and has a lease.
   claim every _, holding in @holdings {
@@ -24,6 +27,12 @@ pub type Consumer {
   claim every method { @id == old @id and @timing == old @timing }
   // Only a reply can give it a lease, or lengthen one.
   claim every method except [receive] { @lease_end is none or @lease_end == old @lease_end }
+
+data Turns { speed: Speed, since: Time }
+
+fn Turns.next_after(self, now: Time) -> Time {
+  @since + rate.offset_of(@speed, rate.count_within(@speed, now + 1ms - @since))
+}
 
 pub type Phase = running | leaving | gone
 
@@ -55,6 +64,12 @@ pub fn Consumer.new(id: ConsumerId, incarnation: Size, timing: Timing, now: Time
   }
 }
 
+// Starts the count of turns again, so the first is due at once. It keeps its place in the round.
+pub fn Consumer.set_speed(edit self, speed: Speed, now: Time) {
+  @turns = Turns { speed, since: now }
+  @next_read = now
+}
+
 // Returns when `tick` next has something to do.
 pub fn Consumer.next_tick(self) -> Time {
   claim result <= @next_heartbeat and result <= @next_read
@@ -64,8 +79,7 @@ pub fn Consumer.next_tick(self) -> Time {
   if @lease_end is some(end) { min(next, end) } else { next }
 }
 
-// Reads a message from each partition that has one if that's due, and returns a heartbeat if one is
-// due.
+// Reads if that's due, and returns a heartbeat if one is due.
 pub fn Consumer.tick(edit self, now: Time, feeds: Feeds, edit events: List<Event>) -> Heartbeat? {
   spec has_lapsed = old @lease_end is some(end) and end <= now
   spec is_read_due = now >= old @next_read
@@ -73,24 +87,29 @@ pub fn Consumer.tick(edit self, now: Time, feeds: Feeds, edit events: List<Event
   claim @lease_end == if has_lapsed { none } else { old @lease_end }
 
   // It keeps to the scenario's timing.
-  claim @next_read == if is_read_due { now + @timing.pace } else { old @next_read }
+  claim @next_read
+    == if not is_read_due {
+      old @next_read
+    } else if @turns is some(turns) {
+      turns.next_after(now)
+    } else {
+      now + @timing.pace
+    }
+
   claim @next_heartbeat
     == if result is none { old @next_heartbeat } else { now + @timing.heartbeat }
 
   // Under a live lease it moves on by just one message, and only where it's reading and that
-  // message has been written. Once the lease is over it reads nothing.
+  // message has been written. With a speed, that's only in the partition whose turn it was. Once
+  // the lease is over it reads nothing.
   claim every partition, _ in @holdings { (old @holdings).has(partition) }
   claim every partition, was in old @holdings {
+    is_chosen = is_read_due and not has_lapsed and (@turns is none or @last_in_round == partition)
     @holdings.get(partition) is some(holding)
       and holding.epoch == was.epoch
       and holding.state == (if was.state is :reading and has_lapsed { :waiting } else { was.state })
       and holding.position
-        == was.position
-          + (if is_read_due and can_read(was, partition, feeds, now) and not has_lapsed {
-            1
-          } else {
-            0
-          })
+        == was.position + (if is_chosen and can_read(was, partition, feeds, now) { 1 } else { 0 })
   }
 
   // It passes over no message without reading it, and reads no other.
@@ -132,11 +151,16 @@ pub fn Consumer.tick(edit self, now: Time, feeds: Feeds, edit events: List<Event
 
   @check_lease(now, edit events)
   if now >= @next_read {
-    @next_read = now + @timing.pace
-    for partition, edit holding in @holdings {
-      if not has_message(feeds, partition, holding, now) { continue }
-      events.push(describe(:consumed, @id, partition, holding))
-      holding.position += 1
+    if @turns is some(turns) {
+      @next_read = turns.next_after(now)
+      @take_turn(now, feeds, edit events)
+    } else {
+      @next_read = now + @timing.pace
+      for partition, edit holding in @holdings {
+        if has_message(feeds, partition, holding, now) {
+          read_message(@id, partition, edit holding, edit events)
+        }
+      }
     }
   }
 
@@ -162,6 +186,42 @@ pub fn Consumer.tick(edit self, now: Time, feeds: Feeds, edit events: List<Event
     is_leaving: @phase is not :running,
     progress: Map.of_pairs(progress),
   }
+}
+
+fn Consumer.take_turn(edit self, now: Time, feeds: Feeds, edit events: List<Event>) {
+  partition = @next_in_round(now, feeds) else return
+  read_message(@id, partition, edit @holdings[partition], edit events)
+  @last_in_round = partition
+}
+
+// Returns the first partition after the last one read that has a message, going round to the start.
+fn Consumer.next_in_round(self, now: Time, feeds: Feeds) -> PartitionId? {
+  if @last_in_round is some(last) {
+    // The last one may have been taken away since.
+    for index in (@holdings.position(last) else 0)..@holdings.size {
+      partition = @holdings.key_at(index)
+      if partition > last and has_message(feeds, partition, @holdings.value_at(index), now) {
+        return partition
+      }
+    }
+  }
+
+  for partition, holding in @holdings {
+    if @last_in_round is some(last) and partition > last { break }
+    if has_message(feeds, partition, holding, now) { return partition }
+  }
+
+  none
+}
+
+fn read_message(
+  consumer: ConsumerId,
+  partition: PartitionId,
+  edit holding: Holding,
+  edit events: List<Event>,
+) {
+  events.push(describe(:consumed, consumer, partition, holding))
+  holding.position += 1
 }
 
 spec fn can_read(holding: Holding, partition: PartitionId, feeds: Feeds, now: Time) -> Bool {

@@ -79,6 +79,29 @@ test "it reads a message in the millisecond that it's written, and waits where i
   expect bench.consumer.holdings.values().map(holding => holding.position) == [3, 20]
 }
 
+// Returns the partitions that it reads by this time, in order.
+fn Bench.reads_until(edit self, end: Time) -> List<PartitionId> {
+  @events.clear()
+  @run_until(end)
+  @events.filter_map(event => {
+    if event is :partition(change) and change.kind is :consumed { change.partition } else { none }
+  })
+}
+
+test "with a speed it goes round its partitions, and keeps its place through any change" {
+  var bench = reading_two()
+  bench.answer([(0, first), (1, first), (3, first), (4, first)])
+  bench.consumer.set_speed(3, 550ms)
+  expect bench.reads_until(1215ms) == [0, 1]
+  expect bench.reads_until(1216ms) == [3]
+
+  // The last that it read is gone, and the next is withdrawn.
+  withdrawn = Grant { ..first, is_withdrawn: true }
+  bench.answer([(0, first), (2, first), (4, withdrawn), (5, first)])
+  bench.consumer.set_speed(1000, 1300ms)
+  expect bench.reads_until(1303ms) == [5, 0, 2, 5]
+}
+
 test "a withdrawn partition is released at once, while the other is still read" {
   var bench = reading_two()
   bench.answer([(0, first), (1, Grant { ..first, is_withdrawn: true })])

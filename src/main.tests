@@ -169,6 +169,22 @@ test "the topic that takes the partitions past 100,000 is a mistake" with scenar
   })
 }
 
+test "an unknown partition or a bad rate is a mistake on its line" with scenarios {
+  with_tool(() => {
+    start = "topic orders 2\nconsumer ann orders\nat 0s join ann\n"
+    expect run_command("", input: "{start}at 1s traffic orders/2 10/s\nend 5s\n") == CommandResult {
+      exit_code: 1,
+      stderr: "rebalance: line 4: no topic or partition named 'orders/2' is listed above\n",
+    }
+
+    input = "{start}at 1s traffic orders 0/s\nat 1s speed ann 0/s\nend 5s\n"
+    expect run_command("", input: input) == CommandResult {
+      exit_code: 1,
+      stderr: "rebalance: line 5: '0/s' isn't a whole rate from 1/s to 1000/s\n",
+    }
+  })
+}
+
 test "a reader that goes away ends the tool with 141" with scenarios {
   with_tool(() => {
     process = start_command("crash")

@@ -3,7 +3,7 @@ import time
 import ./ids { ConsumerId, TopicId }
 import ./network { Conditions, Delay, Percent }
 import ./protocol { Interval, Time, Timing }
-import ./rate { WriteRate }
+import ./rate { Speed, WriteRate }
 import ./roster { Roster }
 import ./scenario { Names, Scenario, Step, Target, Verb }
 
@@ -46,7 +46,7 @@ type Draft {
 table Directive | form: Str                | is_setting: Bool {
   topic         | "topic NAME PARTITIONS"  | false
   consumer      | "consumer NAME TOPIC..." | false
-  at            | "at TIME join|leave|crash|cut|heal CONSUMER..., at TIME traffic NAME... N/s, or at TIME network ..." | false
+  at            | "at TIME join|leave|crash|cut|heal CONSUMER..., at TIME traffic NAME... N/s, at TIME speed CONSUMER... N/s, or at TIME network ..." | false
   network       | "network [loss N%] [duplicates N%] [delay TIME..TIME]" | true
   heartbeat     | "heartbeat TIME"         | true
   timeout       | "timeout TIME"           | true
@@ -147,6 +147,11 @@ fn Draft.add_steps(edit self, words: [Str]) {
     return
   }
 
+  if what == "speed" {
+    @add_speeds(moment, words[2..])
+    return
+  }
+
   verb = Verb.from_name(what) else fail Directive.at.misused()
   if words.size == 2 { fail Directive.at.misused() }
   for name in words[2..] {
@@ -184,6 +189,20 @@ fn Draft.find_target(self, name: Str) -> Target? {
   first = @roster.topic_of.partition_point(each => each < topic)
   end = @roster.topic_of.partition_point(each => each <= topic)
   if 0 <= number < end - first and digits == "{number}" { :partition(first + number) } else { none }
+}
+
+fn Draft.add_speeds(edit self, moment: Time, words: [Str]) {
+  [_, .., last] = words else fail Problem { message: "expected at TIME speed CONSUMER... N/s" }
+  speed = read_speed(last)
+  for name in words[..words.size - 1] {
+    consumer = look_up(@consumer_ids, name, "consumer")
+    @script.push(Step { time: moment, action: :speed(consumer, speed) })
+  }
+}
+
+fn read_speed(word: Str) -> Speed {
+  if read_per_second(word) is some(number) and Speed.of(number) is some(speed) { return speed }
+  fail Problem { message: "'{word}' isn't a whole rate from 1/s to 1000/s" }
 }
 
 fn read_write_rate(word: Str) -> WriteRate {

@@ -17,6 +17,7 @@ const whole = """
   at 2s network delay 0ms
   at 2s crash bob
   at 3s traffic orders refunds/0 10/s
+  at 3s speed bob ann 30/s
   end 1h
   """
 
@@ -35,6 +36,8 @@ test "every kind of line is read" {
       Step { time: 2s, action: :consumer(:crash, 1) },
       Step { time: 3s, action: :traffic(:topic(0), 10) },
       Step { time: 3s, action: :traffic(:partition(2), 10) },
+      Step { time: 3s, action: :speed(1, 30) },
+      Step { time: 3s, action: :speed(0, 30) },
     ],
     end: 1h,
   }
@@ -89,6 +92,15 @@ test "traffic needs a name, and a whole rate from 0 to 100,000" {
   word = each("100001/s", "-1/s", "1.5/s", "1,000/s", "10", "10/m", "/s", "99999999999999999999/s")
   expect mistake_in("at 1s traffic t {word}")
     == "3: '{word}' isn't a whole rate from 0/s to 100000/s"
+}
+
+test "speed needs a listed consumer, which needn't be running, and a rate from 1 to 1,000" {
+  expect mistake_in("at 1s speed a {each(1, 1000)}/s\nend 2s") == "nothing"
+  expect mistake_in("at 1s speed {each("", "a", "1/s")}")
+    == "3: expected at TIME speed CONSUMER... N/s"
+  expect mistake_in("at 1s speed a t 1/s") == "3: no consumer named 't' is listed above"
+  word = each("0/s", "1001/s", "0.5/s", "10")
+  expect mistake_in("at 1s speed a {word}") == "3: '{word}' isn't a whole rate from 1/s to 1000/s"
 }
 
 test "traffic to an unknown topic or partition is a mistake" {

@@ -47,7 +47,7 @@ pub data Reply {
   stamp: Stamp,  // This and `sent_at` are the heartbeat's.
   sent_at: Time,
   is_farewell: Bool = false,
-  grants: Map<PartitionId, Grant> = Map(),
+  grants: Map<PartitionId, Grant> = Map(),  // in order of partition
 }
 
 pub data Grant {

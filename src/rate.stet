@@ -4,6 +4,9 @@
 // How many messages are written to a partition in a second.
 pub type WriteRate = Int where 0 <= it <= 100_000
 
+// How many turns a consumer has in a second. There's at most one in a millisecond.
+pub type Speed = Int where 1 <= it <= 1000
+
 // Returns how long after the start the one with this number comes.
 pub fn offset_of(per_second: WriteRate, number: Int) -> Duration {
   require per_second > 0, number >= 0

@@ -2,7 +2,7 @@
 import ./ids { ConsumerId, PartitionId, TopicId }
 import ./network { Conditions }
 import ./protocol { Time, Timing }
-import ./rate { WriteRate }
+import ./rate { Speed, WriteRate }
 import ./roster { Roster }
 
 pub data Scenario {
@@ -16,7 +16,11 @@ pub data Scenario {
 
 pub data Step { time: Time, action: Action }
 
-pub type Action = consumer(Verb, ConsumerId) | network(Conditions) | traffic(Target, WriteRate)
+pub type Action =
+  | consumer(Verb, ConsumerId)
+  | network(Conditions)
+  | traffic(Target, WriteRate)
+  | speed(ConsumerId, Speed)
 
 pub type Target = topic(TopicId) | partition(PartitionId)
 pub type Verb = join | leave | crash | cut | heal

@@ -8,6 +8,7 @@ import ./feed { Feeds }
 import ./ids { ConsumerId, PartitionId }
 import ./network { Network }
 import ./protocol { Heartbeat, Reply, Time }
+import ./rate { Speed }
 import ./scenario { Action, Scenario }
 
 pub type Simulation {
@@ -20,6 +21,7 @@ pub type Simulation {
   pub readonly feeds: Feeds,
   // By consumer, and none for one that has no process.
   pub readonly consumers: List<Consumer?>,
+  speeds: List<Speed?>,  // By consumer. These outlast its processes.
   // For proofs, what had happened by each consumer's tick, with repeats. It includes every read.
   ticked: ProofOnly<List<Event>> = proof_only([]),
 }
@@ -105,6 +107,7 @@ pub fn Simulation.new(scenario: Scenario) -> Simulation {
     network: Network(scenario.conditions, scenario.seed),
     feeds: Feeds(scenario),
     consumers: List.filled(scenario.roster.subscriptions.size, none),
+    speeds: List.filled(scenario.roster.subscriptions.size, none),
   }
 }
 
@@ -145,6 +148,10 @@ fn Simulation.perform(edit self, action: Action, edit events: List<Event>) {
   match action {
     :network(conditions) => @network.conditions = conditions
     :traffic(_, _) => {}  // The feeds have had every rate from the start.
+    :speed(id, speed) => {
+      @speeds[id] = speed
+      @start_turns(id)
+    }
     :consumer(:cut, id) => @network.cut(id)
     :consumer(:heal, id) => @network.heal(id)
     :consumer(:leave, id) => if edit @consumers[id] is some(consumer) {
@@ -158,8 +165,14 @@ fn Simulation.perform(edit self, action: Action, edit events: List<Event>) {
       @kill(id, edit events)
       @start_count += 1
       @consumers[id] = Consumer(id, @start_count, @scenario.timing, @now)
+      @start_turns(id)
     }
   }
+}
+
+fn Simulation.start_turns(edit self, id: ConsumerId) {
+  speed = @speeds[id] else return
+  if edit @consumers[id] is some(consumer) { consumer.set_speed(speed, @now) }
 }
 
 fn Simulation.kill(edit self, id: ConsumerId, edit events: List<Event>) {

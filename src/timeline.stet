@@ -34,6 +34,9 @@ pub fn Timeline.add(edit self, now: Time, event: Event) {
     :scripted(:traffic(target, rate)) => {
       @say(now, "* traffic to {@labels.target(target)} is now {rate.with_commas()}/s")
     }
+    :scripted(:speed(id, speed)) => {
+      @say(now, "* {@labels.consumers[id]} now reads {speed.with_commas()}/s")
+    }
     :membership(id, change) => @say(now, membership_line(change, @labels.consumers[id]))
     :assigned(assignment) => @add_assignment(now, assignment)
     :partition(change) => {
