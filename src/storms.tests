@@ -4,11 +4,12 @@ import ./best_plan
 import ./coordinator { Coordinator }
 import ./events { Cause, Event, Kind, PartitionEvent }
 import ./ids { ConsumerId }
+import ./load_model
 import ./network { Conditions, Delay }
 import ./protocol { Timing }
 import ./report
 import ./roster { Roster }
-import ./scenario { Names, Scenario, Step, Verb }
+import ./scenario { Action, Names, Scenario, Step, Verb }
 import ./simulation { Simulation }
 
 // A small group fights over each partition, and a large one has long chains of moves.
@@ -112,6 +113,28 @@ fn outage_scenario(seed: Int, scale: Scale) -> Scenario {
     ..random_scenario(seed, scale),
     script: outage_script(edit rng, up_to(scale.consumers)),
   }
+}
+
+// Mixes traffic and speeds into the script, often at the same time as its other steps.
+fn with_load(scenario: Scenario) -> Scenario {
+  var rng = random.new(scenario.seed + 2), script = List<Step>()
+  roster = scenario.roster
+  for _ in 0..rng.between(1, 20) {
+    rate = [0, 1, 3, 10, 70, 1500][rng.below(6)]
+    speed = [1, 7, 30, 300, 1000][rng.below(5)]
+    actions: List<Action> = [
+      :traffic(:topic(rng.below(roster.topic_count)), rate),
+      :traffic(:partition(rng.below(roster.topic_of.size)), rate),
+      :speed(rng.below(roster.subscriptions.size), speed),
+    ]
+
+    times = [0s, scenario.script[rng.below(scenario.script.size)].time, rng.below(20_000) * 1ms]
+    script.push(Step { time: times[rng.below(3)], action: actions[rng.below(3)] })
+  }
+
+  half = script.size / 2
+  mixed = script[..half] + scenario.script + script[half..]
+  Scenario { ..scenario, script: mixed.sorted_by(step => step.time) }
 }
 
 // What an onlooker knows about one partition.
@@ -248,14 +271,16 @@ fn expect_fewest_moves(
   moves
 }
 
+fn names_for(roster: Roster) -> Names {
+  Names {
+    topics: List.filled_by(roster.topic_count, topic => "t{topic}"),
+    consumers: List.filled_by(roster.subscriptions.size, id => "c{id}"),
+  }
+}
+
 // Rule 8, for the report. It has to count each assignment's moves, and add them up.
 fn expect_reported(scenario: Scenario, moves: [Int]) {
-  names = Names {
-    topics: List.filled_by(scenario.roster.topic_count, topic => "t{topic}"),
-    consumers: List.filled_by(scenario.roster.subscriptions.size, id => "c{id}"),
-  }
-
-  text = report.run(scenario, names)
+  text = report.run(scenario, names_for(scenario.roster))
   for index, count in moves {
     expect text.contains("ASSIGNMENT {index + 1}, with {count.with_noun("move", "moves")}\n")
   }
@@ -374,4 +399,40 @@ test "the storms reach every kind of event" {
   expect reach.kinds.has(:withdrawn) and reach.kinds.has(:refused)
   expect Cause.all.all(cause => reach.kinds.has(:stopped(cause)))
   expect reach.has_called_off_a_release
+}
+
+test "every rule holds through a storm with traffic and speeds" (seed: u32) {
+  var reach = Reach {}
+  check_run(with_load(random_scenario(seed, :small)), edit reach)
+}
+
+// Rules 10 and 11.
+test "a storm's reads and backlogs are those of the plain model" (seed: u32) {
+  scenario = with_load(random_scenario(seed, :small))
+  load_model.expect_same_as_model(scenario, names_for(scenario.roster))
+}
+
+// Returns all that happens in a run and when, apart from reads and positions, and its packet
+// counts. A refusal is left out too, since whether it's reported depends on its position.
+fn rebalancing_of(scenario: Scenario) -> (List<(Duration, Event)>, network.Traffic) {
+  var simulation = Simulation(scenario), seen = List<(Duration, Event)>()
+  while simulation.advance() is some(events) {
+    for event in events {
+      match event {
+        :scripted(_) => {}
+        :partition(change) => if change.kind is not :consumed | :refused {
+          seen.push((simulation.now, :partition(PartitionEvent { ..change, position: 0 })))
+        }
+        :membership(_, _) | :assigned(_) => seen.push((simulation.now, event))
+      }
+    }
+  }
+
+  (seen, simulation.network.traffic)
+}
+
+// Rule 12.
+test "traffic and speeds change no assignment, pause or packet count" (seed: u32) {
+  scenario = random_scenario(seed, :small)
+  expect rebalancing_of(with_load(scenario)) == rebalancing_of(scenario)
 }
