@@ -25,12 +25,18 @@ pub type Consumer {
     if holding.state is :reading { @phase is :running and @lease_end is not none }
   }
   claim every method { @id == old @id and @timing == old @timing }
+  // Only a new speed changes when its turns come, and only a turn moves it round its partitions.
+  claim every method except [set_speed] { @turns == old @turns }
+  claim every method except [tick, take_turn] { @last_in_round == old @last_in_round }
   // Only a reply can give it a lease, or lengthen one.
   claim every method except [receive] { @lease_end is none or @lease_end == old @lease_end }
 
 data Turns { speed: Speed, since: Time }
 
 fn Turns.next_after(self, now: Time) -> Time {
+  // A turn can't be spent twice. Times are clamped at some 36,000 years, hence the bounds.
+  claim if 0s <= @since <= now < 100_000_000h { result > now }
+
   @since + rate.offset_of(@speed, rate.count_within(@speed, now + 1ms - @since))
 }
 
@@ -135,6 +141,49 @@ pub fn Consumer.tick(edit self, now: Time, feeds: Feeds, edit events: List<Event
     }
   }
 
+  // No message is read before it's written.
+  claim every index in (old events).size..events.size { feeds.allows(events[index], now) }
+
+  // It reads at most one message a turn.
+  claim if @turns is not none {
+    every first in (old events).size..events.size {
+      every second in (old events).size..events.size {
+        if is_read(events[first]) and is_read(events[second]) { first == second }
+      }
+    }
+  }
+
+  // A turn goes to the first partition in the round that has a message, and is only lost if none
+  // has. The round then goes on from there.
+  spec is_turn = old @turns is not none and is_read_due and not has_lapsed
+  claim @last_in_round == old @last_in_round
+    or (is_turn and @last_in_round is some(chosen) and @has_moved_on(old self, chosen))
+  claim if is_turn and protocol.is_in_order(old @holdings) {
+    every partition, was in old @holdings {
+      if can_read(was, partition, feeds, now) {
+        @last_in_round is some(chosen)
+          and @has_moved_on(old self, chosen)
+          and not (old self).is_ahead(partition, chosen)
+      }
+    }
+  }
+
+  // So no partition is read twice while another waits. It goes behind the one that's waiting, and
+  // whatever was behind that one stays there, unread.
+  claim if is_turn and protocol.is_in_order(old @holdings) {
+    every waiting, was in old @holdings {
+      if can_read(was, waiting, feeds, now) and not @has_moved_on(old self, waiting) {
+        every other: PartitionId {
+          if (old self).is_ahead(waiting, other) {
+            @is_ahead(waiting, other) and not @has_moved_on(old self, other)
+          } else if @has_moved_on(old self, other) {
+            @is_ahead(waiting, other)
+          }
+        }
+      }
+    }
+  }
+
   // A heartbeat goes out whenever one is due, and reports exactly where each partition has got to.
   claim (result is none) == (now < old @next_heartbeat)
   claim if result is some(heartbeat) {
@@ -188,6 +237,21 @@ pub fn Consumer.tick(edit self, now: Time, feeds: Feeds, edit events: List<Event
   }
 }
 
+spec fn is_read(event: Event) -> Bool { event is :partition(change) and change.kind is :consumed }
+
+spec fn Consumer.has_moved_on(self, before: Consumer, partition: PartitionId) -> Bool {
+  @holdings.get(partition)?.position != before.holdings.get(partition)?.position
+}
+
+// The round comes to `one` before `other`.
+spec fn Consumer.is_ahead(self, one: PartitionId, other: PartitionId) -> Bool {
+  if @last_in_round is some(last) and (one > last) != (other > last) {
+    one > last
+  } else {
+    one < other
+  }
+}
+
 fn Consumer.take_turn(edit self, now: Time, feeds: Feeds, edit events: List<Event>) {
   partition = @next_in_round(now, feeds) else return
   read_message(@id, partition, edit @holdings[partition], edit events)
@@ -196,19 +260,48 @@ fn Consumer.take_turn(edit self, now: Time, feeds: Feeds, edit events: List<Even
 
 // Returns the first partition after the last one read that has a message, going round to the start.
 fn Consumer.next_in_round(self, now: Time, feeds: Feeds) -> PartitionId? {
-  if @last_in_round is some(last) {
-    // The last one may have been taken away since.
-    for index in (@holdings.position(last) else 0)..@holdings.size {
-      partition = @holdings.key_at(index)
-      if partition > last and has_message(feeds, partition, @holdings.value_at(index), now) {
-        return partition
-      }
+  claim if result is some(chosen) {
+    @holdings.get(chosen) is some(holding) and can_read(holding, chosen, feeds, now)
+  }
+
+  claim every partition, holding in @holdings {
+    if can_read(holding, partition, feeds, now) {
+      result is some(chosen)
+        and if protocol.is_in_order(@holdings) { not @is_ahead(partition, chosen) }
     }
   }
 
-  for partition, holding in @holdings {
-    if @last_in_round is some(last) and partition > last { break }
-    if has_message(feeds, partition, holding, now) { return partition }
+  start = @round_start()
+  @first_with_message(start, @holdings.size, now, feeds)
+    else @first_with_message(0, start, now, feeds)
+}
+
+// Returns the index in `holdings` that the round goes on from.
+fn Consumer.round_start(self) -> Size {
+  claim result <= @holdings.size
+  claim if protocol.is_in_order(@holdings) {
+    every index in 0..@holdings.size {
+      (index < result) == (@last_in_round is some(last) and @holdings.key_at(index) <= last)
+    }
+  }
+
+  last = @last_in_round else return 0
+  if @holdings.position(last) is some(index) { return index + 1 }
+
+  // That one has been taken away since.
+  @holdings.keys().partition_point(partition => partition < last)
+}
+
+fn Consumer.first_with_message(
+  self,
+  start: Size,
+  end: Size,
+  now: Time,
+  feeds: Feeds,
+) -> PartitionId? {
+  for index in start..end {
+    partition = @holdings.key_at(index)
+    if has_message(feeds, partition, @holdings.value_at(index), now) { return partition }
   }
 
   none
@@ -324,6 +417,7 @@ pub fn Consumer.receive(edit self, reply: Reply, now: Time, edit events: List<Ev
     }
   }
 
+  claim if is_heeded and protocol.is_in_order(reply.grants) { protocol.is_in_order(@holdings) }
   claim @newest_sent == old @newest_sent
   claim @newest_answered
     == if reply.stamp > old @newest_answered { reply.stamp } else { old @newest_answered }
@@ -364,6 +458,11 @@ pub fn Consumer.receive(edit self, reply: Reply, now: Time, edit events: List<Ev
 
   var holdings = Map<PartitionId, Holding>()
   for partition, grant in reply.grants {
+    invariant holdings.size + _rest.size() == reply.grants.size
+    invariant every index in 0..holdings.size {
+      holdings.key_at(index) == reply.grants.key_at(index)
+    }
+
     invariant every done, granted in reply.grants {
       if not _rest.has(done) {
         holdings.get(done)

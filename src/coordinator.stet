@@ -261,6 +261,8 @@ pub fn Coordinator.receive(
     reply.recipient == sender and lists_owned(reply.grants, @partitions, @plan.owners, sender)
   }
 
+  claim if result is some(reply) { protocol.is_in_order(reply.grants) }
+
   // The reply carries the heartbeat's own stamp and time, which the sender's lease is counted from.
   claim if result is some(reply) {
     reply.stamp == heartbeat.stamp
@@ -397,6 +399,7 @@ fn grants_of(
   consumer: ConsumerId,
 ) -> Map<PartitionId, Grant> {
   claim lists_owned(result, partitions, planned, consumer)
+  claim protocol.is_in_order(result)
 
   var grants = Map<PartitionId, Grant>()
   for partition, record in partitions {

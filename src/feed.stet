@@ -1,5 +1,6 @@
 // When each of a partition's messages is written. That's worked out from the rates whenever it's
 // asked for, so a message that nobody reads costs nothing.
+import ./events { Event }
 import ./ids { PartitionId, TopicId }
 import ./protocol { Position, Time }
 import ./rate { WriteRate }
@@ -77,4 +78,11 @@ pub fn Feeds.new(scenario: Scenario) -> Feeds {
 pub fn Feeds.is_written(self, partition: PartitionId, position: Position, now: Time) -> Bool {
   some(some(feed)) = @by_partition.get(partition) else return true
   feed.time_of(position) is some(time) and time <= now
+}
+
+// If this event is a read, its message has been written by now.
+pub spec fn Feeds.allows(self, event: Event, now: Time) -> Bool {
+  if event is :partition(change) and change.kind is :consumed {
+    @is_written(change.partition, change.position, now)
+  }
 }

@@ -55,3 +55,11 @@ pub data Grant {
   saved: Position,
   is_withdrawn: Bool = false,  // The partition has to move, so its owner should release it.
 }
+
+pub spec fn is_in_order<V>(by_partition: Map<PartitionId, V>) -> Bool {
+  every earlier in 0..by_partition.size {
+    every later in earlier + 1..by_partition.size {
+      by_partition.key_at(earlier) < by_partition.key_at(later)
+    }
+  }
+}

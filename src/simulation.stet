@@ -22,7 +22,7 @@ pub type Simulation {
   // By consumer, and none for one that has no process.
   pub readonly consumers: List<Consumer?>,
   speeds: List<Speed?>,  // By consumer. These outlast its processes.
-  // For proofs, what had happened by each consumer's tick, with repeats. It includes every read.
+  // For proofs, what has happened in the consumers' ticks. It includes every read.
   ticked: ProofOnly<List<Event>> = proof_only([]),
 }
   // A consumer only reads what it subscribes to, and what the coordinator has it down as owning.
@@ -54,6 +54,15 @@ pub type Simulation {
   claim every slot in @consumers {
     if slot is some(consumer) { coverage.covers_holdings(@ticked, consumer) }
   }
+  // No message is read before it's written, and no saved position is past the end of its log.
+  claim every event in @ticked { @feeds.allows(event, @now) }
+  claim every partition, record in @coordinator.partitions {
+    every position in 0..record.saved { @feeds.is_written(partition, position, @now) }
+  }
+  // Each consumer has its partitions in order, which its claims about a fair round depend on.
+  claim every slot in @consumers {
+    if slot is some(consumer) { protocol.is_in_order(consumer.holdings) }
+  }
   // The rest are why. Each is a claim of its own, since that's much quicker to prove.
   claim coverage.covers_packets(@ticked, @network.history)
   claim @consumers.size == @coordinator.newest_stamps.size
@@ -67,6 +76,7 @@ pub type Simulation {
         and consumer.newest_sent.incarnation <= @start_count
     }
   }
+  claim every reply in @network.history.replies { protocol.is_in_order(reply.grants) }
   claim agreement.is_past(@network.history, @coordinator, @now, @start_count)
   claim agreement.remembers(@coordinator, @network.history.replies)
   claim agreement.repeats_standing_grants(@coordinator, @network.history.replies)
@@ -183,8 +193,9 @@ fn Simulation.kill(edit self, id: ConsumerId, edit events: List<Event>) {
 fn Simulation.tick_consumer(edit self, id: ConsumerId, edit events: List<Event>) {
   edit consumer = @consumers[id] else return
   if consumer.next_tick() > @now { return }
+  spec earlier_count = events.size
   due = consumer.tick(@now, @feeds, edit events)
-  @ticked = proof_only(@ticked + events)
+  @ticked = proof_only(@ticked + events[earlier_count..])
 
   // These make the proof quicker.
   prove coverage.covers_holdings(@ticked, consumer)
