@@ -1,7 +1,7 @@
 # Notes
 
 ## Open questions
-None.
+- Is it right that a member's partitions can wait after a lowered timeout has dropped it? It may be cut off and still reading under its old, longer lease, so granting them at once would break rule 5. The coordinator can't tell that from a crash. For now it drops the member on time, as the ticket says, and holds back only the grants. The other safe way is to put off the drop too.
 
 ## Rules that must always hold
 1. A partition goes only to a consumer that subscribes to its topic.
@@ -17,6 +17,8 @@ None.
 11. A consumer with a speed reads at most one message a turn, and a busy partition never keeps a quiet one waiting for more than one round.
 12. `traffic` and `speed` change no assignment, pause or packet count, and a scenario with neither has nothing about them in its report.
 13. Messages that nobody reads cost no time or memory.
+14. A member is never dropped before it has been silent for the timeout that's then in force.
+15. In a scenario with no `timeout` step, no lease is cut short, and a dropped member's partitions are free at once.
 
 ## Other rules
 The owner has settled these five:
@@ -38,6 +40,10 @@ The rest:
 - A partition's backlog is its messages that have been written and never read, counted after each millisecond's reads. A message waits from its writing to its first read, or to `end`.
 - A member's load is its number of partitions, of all topics together.
 - The coordinator drops silent members and makes its plan once per `heartbeat`, so changes within one interval share a rebalance.
+- A `timeout` step counts for a check or a reply in its own millisecond.
+- Each reply's lease replaces the one before, even if it ends sooner. If it has already ended when the reply arrives, the consumer runs out of lease then.
+- The coordinator takes it that a consumer may have any lease that it was offered as a member, until that ends, or a heartbeat shows that the consumer has had a later reply, restarted or left.
+- A member that's dropped while it may have a lease is left out of the assignment, but is still the owner of its partitions, and can save their positions. They're withdrawn, and each is free once it's released, when the consumer restarts or leaves, or at the first check at which it can have no lease.
 - A consumer that crashes and joins again before it's dropped gets the same partitions back, from their saved positions. That's no change to the group.
 - A consumer that leaves repeats its goodbye until it's answered, or until it joins again. If no goodbye arrives before word of the new join does, that's like a crash, and what it hadn't saved is reread.
 - A consumer that was dropped comes back only when it has had a reply since the drop, which takes one extra heartbeat, or when it joins again. So a late packet can't bring back one that has died.
@@ -51,5 +57,6 @@ The rest:
 - A refused save is reported only if it differs from the saved position.
 - A cut lasts until `heal`, even through a crash and a new join. Cutting a cut link, or healing a whole one, does nothing.
 - A scenario is refused if it uses a name before listing it, lists a name or a setting twice, joins a consumer that's running, crashes or leaves one that isn't, has a step out of order or not before `end`, or has a `timeout` no longer than its `heartbeat`. Times are whole milliseconds.
+- `timeout` steps are compared with the heartbeat once every line has been read. So the first that's too short is reported after any other mistake on a line, and before one in the file as a whole.
 - A scenario may have at most 100,000 partitions, of all its topics together. The `topic` line that takes the total past that is refused at once, however long its number is.
 - Nothing else limits a scenario's size, and one that doesn't fit in memory exits with 102.
