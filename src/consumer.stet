@@ -1,6 +1,6 @@
-// A consumer's rules. It reads only under a lease, which runs for one timeout from when it sent its
-// latest answered heartbeat. The coordinator counts the same timeout from when that heartbeat
-// arrived, so a consumer that's cut off has always stopped before its partitions are given away.
+// A consumer's rules. It reads only under a lease, which runs from when it sent its latest answered
+// heartbeat, for the timeout in the reply. The coordinator keeps its partitions for at least that
+// long, so a consumer that's cut off has always stopped before they're given away.
 import ./events { Cause, Event, Kind, PartitionEvent }
 import ./feed { Feeds }
 import ./ids { ConsumerId, PartitionId }
@@ -369,13 +369,12 @@ pub fn Consumer.crash(edit self, edit events: List<Event>) {
 
 pub fn Consumer.receive(edit self, reply: Reply, now: Time, edit events: List<Event>) {
   spec is_heeded = old @phase is :running and reply.stamp > old @newest_answered
-  spec offered_end = reply.sent_at + old @timing.timeout
+  spec offered_end = reply.sent_at + reply.timeout
 
-  // The lease runs from when the heartbeat was sent, however long its reply took.
-  claim if is_heeded and now < offered_end {
-    @lease_end == offered_end
-  } else {
-    @lease_end is none or @lease_end == old @lease_end
+  // The lease runs from when the heartbeat was sent, however long its reply took. It replaces the
+  // one before, even if that would have lasted longer.
+  claim if is_heeded {
+    @lease_end == if now < offered_end { offered_end } else { none }
   }
 
   // It takes up every grant, and reads all that it hasn't released, unless the reply came too late.
@@ -452,9 +451,11 @@ pub fn Consumer.receive(edit self, reply: Reply, now: Time, edit events: List<Ev
   }
 
   @check_lease(now, edit events)
-  lease_end = reply.sent_at + @timing.timeout
-  has_lease = now < lease_end
-  if has_lease { @lease_end = lease_end }
+
+  // If the timeout has been lowered, the new lease may be over though the old one wasn't.
+  @lease_end = reply.lease_end()
+  @check_lease(now, edit events)
+  has_lease = @lease_end is not none
 
   var holdings = Map<PartitionId, Holding>()
   for partition, grant in reply.grants {

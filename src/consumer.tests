@@ -27,6 +27,7 @@ fn reply_to(heartbeat: Heartbeat, grants: List<(PartitionId, Grant)>) -> Reply {
     recipient: heartbeat.sender,
     stamp: heartbeat.stamp,
     sent_at: heartbeat.sent_at,
+    timeout: 3s,
     is_farewell: heartbeat.is_leaving,
     grants: Map.of_pairs(grants),
   }
@@ -142,6 +143,27 @@ test "a reply that took a whole timeout gives no lease" {
   bench.run_until(3500ms)
   bench.deliver(slow)
   expect bench.consumer.holdings.get(0)?.state == :waiting
+}
+
+test "a lease lasts for the timeout in its reply, whether that's longer or shorter than the last" {
+  var bench = reading_two()
+  timeout = each(1s, 10s)
+  bench.deliver(Reply { ..reply_to(bench.last_sent(), [(0, first)]), timeout })
+  bench.run_until(499ms + timeout)
+  expect bench.consumer.holdings.get(0)?.state == :reading
+  bench.run_until(500ms + timeout)
+  expect bench.consumer.holdings.get(0)?.state == :waiting
+}
+
+test "a reply whose lease is already over ends a longer one, and releases nothing" {
+  var bench = reading_two()
+  slow = Reply { ..reply_to(bench.last_sent(), [(0, first), (1, first)]), timeout: 1s }
+  bench.run_until(1500ms)
+  bench.events.clear()
+  bench.deliver(slow)
+  stopped = Holding { epoch: 1, position: 25, state: :waiting }
+  expect bench.consumer.lease_end is none and bench.consumer.holdings.values() == [stopped, stopped]
+  expect bench.events == [0, 1].map(id => describe(:stopped(:lease_ended), 0, id, stopped))
 }
 
 test "an old reply, or one to an earlier incarnation, changes nothing" {

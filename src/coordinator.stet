@@ -264,9 +264,11 @@ pub fn Coordinator.receive(
   claim if result is some(reply) { protocol.is_in_order(reply.grants) }
 
   // The reply carries the heartbeat's own stamp and time, which the sender's lease is counted from.
+  // That lasts for the timeout that's in force now.
   claim if result is some(reply) {
     reply.stamp == heartbeat.stamp
       and reply.sent_at == heartbeat.sent_at
+      and reply.timeout == @timing.timeout
       and reply.is_farewell == heartbeat.is_leaving
   }
 
@@ -304,6 +306,7 @@ pub fn Coordinator.receive(
     recipient: consumer,
     stamp: heartbeat.stamp,
     sent_at: heartbeat.sent_at,
+    timeout: @timing.timeout,
     is_farewell: heartbeat.is_leaving,
     grants: grants_of(@partitions, @plan.owners, consumer),
   }

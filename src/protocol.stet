@@ -46,9 +46,12 @@ pub data Reply {
   recipient: ConsumerId,
   stamp: Stamp,  // This and `sent_at` are the heartbeat's.
   sent_at: Time,
+  timeout: Interval,  // The one that was in force when the coordinator replied.
   is_farewell: Bool = false,
   grants: Map<PartitionId, Grant> = Map(),  // in order of partition
 }
+
+pub fn Reply.lease_end(self) -> Time { @sent_at + @timeout }
 
 pub data Grant {
   epoch: Epoch,
