@@ -4,7 +4,7 @@ import ./consumer { Consumer }
 import ./coordinator { Coordinator }
 import ./ids { ConsumerId, PartitionId }
 import ./network { History }
-import ./protocol { Epoch, Heartbeat, Reply, Time }
+import ./protocol { Epoch, Heartbeat, Reply, Stamp, Time }
 
 // Under this epoch, the coordinator has the consumer as the partition's owner.
 pub spec fn owns(
@@ -84,6 +84,7 @@ pub spec fn is_past(
     and every heartbeat in history.heartbeats {
       heartbeat.sent_at <= now
         and heartbeat.stamp.incarnation <= start_count
+        and heartbeat.answered.incarnation <= start_count
         and every partition, progress in heartbeat.progress {
           has_begun(coordinator, partition, progress.epoch)
         }
@@ -101,10 +102,10 @@ pub spec fn would_heed(consumer: Consumer, reply: Reply) -> Bool {
     and reply.stamp > consumer.newest_answered
 }
 
-spec fn keeps_until(coordinator: Coordinator, id: ConsumerId, time: Time) -> Bool {
-  id < coordinator.deadlines.size
-    and coordinator.deadlines[id] is some(deadline)
-    and time <= deadline
+// The consumer's partitions are kept until this time, unless it has had a later reply than `stamp`.
+spec fn keeps_until(coordinator: Coordinator, id: ConsumerId, stamp: Stamp, time: Time) -> Bool {
+  id < coordinator.leases.size
+    and any lease in coordinator.leases[id].offered { stamp <= lease.stamp and time <= lease.end }
 }
 
 // No process of this consumer is newer, and it hasn't said goodbye while it's running.
@@ -125,6 +126,13 @@ pub spec fn is_newest(
           consumer.phase is not :running
         }
     }
+}
+
+// No heartbeat speaks of a later reply than the consumer has had.
+pub spec fn has_had_answers(consumer: Consumer, heartbeats: [Heartbeat]) -> Bool {
+  every heartbeat in heartbeats {
+    if heartbeat.sender == consumer.id { heartbeat.answered <= consumer.newest_answered }
+  }
 }
 
 // All that it holds was granted to this process, and while it's running, by the last reply.
@@ -159,18 +167,17 @@ pub spec fn stands_by_reports(
 }
 
 // The coordinator keeps what the consumer is reading for it, at least until its lease ends.
-pub spec fn has_backed_lease(consumer: Consumer, coordinator: Coordinator, now: Time) -> Bool {
+pub spec fn has_backed_lease(consumer: Consumer, coordinator: Coordinator) -> Bool {
   every partition, holding in consumer.holdings {
     if holding.state is :reading {
       owns(coordinator, consumer.id, partition, holding.epoch)
         and consumer.lease_end is some(end)
-        and keeps_until(coordinator, consumer.id, end)
-        and end <= now + coordinator.timing.timeout
+        and keeps_until(coordinator, consumer.id, consumer.newest_answered, end)
     }
   }
 }
 
-// The same would be true if any reply arrived now, except of what the consumer has released.
+// The same would be true if any reply arrived now, except of what's withdrawn or released.
 pub spec fn has_backed_offers(
   consumer: Consumer,
   coordinator: Coordinator,
@@ -180,10 +187,11 @@ pub spec fn has_backed_offers(
   every reply in replies {
     every partition, grant in reply.grants {
       if would_heed(consumer, reply)
-          and now < reply.sent_at + coordinator.timing.timeout
+          and now < reply.lease_end()
+          and not grant.is_withdrawn
           and not consumer.has_released(partition, grant.epoch) {
         owns(coordinator, consumer.id, partition, grant.epoch)
-          and keeps_until(coordinator, consumer.id, reply.sent_at + coordinator.timing.timeout)
+          and keeps_until(coordinator, consumer.id, reply.stamp, reply.lease_end())
       }
     }
   }

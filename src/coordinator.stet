@@ -3,8 +3,9 @@
 import ./assignor
 import ./events { Assignment, Event, Membership, PartitionEvent }
 import ./ids { ConsumerId, PartitionId }
+import ./leases { Lease, Leases }
 import ./ownership { Ownership }
-import ./protocol { Epoch, Grant, Heartbeat, Reply, Stamp, Time, Timing }
+import ./protocol { Epoch, Grant, Heartbeat, Interval, Reply, Stamp, Time, Timing }
 import ./roster { Roster }
 
 pub type Coordinator {
@@ -16,13 +17,17 @@ pub type Coordinator {
   // By consumer. This outlasts membership, so that a delayed heartbeat can't undo a later one.
   pub readonly newest_stamps: List<Stamp?>,
   // By consumer, and none for one that isn't a member.
-  pub readonly deadlines: List<Time?>,
+  pub readonly last_heard: List<Time?>,
+  // By consumer. If the timeout is lowered, a lease can outlast its holder's membership.
+  pub readonly leases: List<Leases>,
   // By consumer, what its newest stamp was when it was last dropped.
   pub readonly dropped_after: List<Stamp?>,
 }
   claim @partitions.size == @roster.topic_of.size and @plan.owners.size == @partitions.size
-  claim @newest_stamps.size == @deadlines.size and @dropped_after.size == @deadlines.size
-  claim every method { @roster == old @roster and @timing == old @timing }
+  claim @newest_stamps.size == @last_heard.size and @dropped_after.size == @last_heard.size
+  claim @leases.size == @last_heard.size
+  claim every method { @roster == old @roster }
+  claim every method except [set_timeout] { @timing == old @timing }
   // Only a heartbeat can change a saved position, and only a tick can change the plan.
   claim every method except [receive] {
     every partition, was in old @partitions { @partitions[partition].saved == was.saved }
@@ -41,9 +46,20 @@ pub type Coordinator {
   claim every partition, record in @partitions {
     if record.owner is some(consumer) { @roster.may_read(consumer, partition) }
   }
-  // Only a member owns anything, so every owner has a deadline by which it has to be heard.
+  // Every owner has a lease that can run out: the last that it was offered as a member.
   claim every record in @partitions {
-    if record.owner is some(owner) { owner < @deadlines.size and @deadlines[owner] is not none }
+    if record.owner is some(owner) {
+      owner < @leases.size and any lease in @leases[owner].offered {
+        lease.stamp
+          == if @last_heard[owner] is none { @dropped_after[owner] } else { @newest_stamps[owner] }
+      }
+    }
+  }
+  // All that a dropped member still owns is withdrawn, so no further reply lets it read.
+  claim every partition, record in @partitions {
+    if record.owner is some(owner) and @last_heard[owner] is none {
+      @plan.owners[partition] != owner
+    }
   }
   // The plan leaves a partition out only if none of its members subscribes to it.
   claim every partition, planned in @plan.owners {
@@ -60,21 +76,28 @@ pub fn Coordinator.new(roster: Roster, timing: Timing) -> Coordinator {
     plan: Assignment { members: [], owners: List.filled(roster.topic_of.size, none) },
     next_tick: timing.heartbeat,
     newest_stamps: List.filled(roster.subscriptions.size, none),
-    deadlines: List.filled(roster.subscriptions.size, none),
+    last_heard: List.filled(roster.subscriptions.size, none),
+    leases: List.filled(roster.subscriptions.size, Leases()),
     dropped_after: List.filled(roster.subscriptions.size, none),
   }
 }
 
+pub fn Coordinator.set_timeout(edit self, timeout: Interval) {
+  claim identical(self, Coordinator { ..old self, timing: Timing { ..old @timing, timeout } })
+
+  @timing.timeout = timeout
+}
+
 pub fn Coordinator.members(self) -> List<ConsumerId> {
-  claim every consumer, deadline in @deadlines { result.has(consumer) == (deadline is not none) }
+  claim every consumer, heard in @last_heard { result.has(consumer) == (heard is not none) }
 
   // Their order is fixed, so the same group always gives the same list.
   claim every index in 1..result.size { result[index - 1] < result[index] }
-  claim every member in result { member < @deadlines.size }
+  claim every member in result { member < @last_heard.size }
 
   var members = List<ConsumerId>()
-  for consumer, deadline in @deadlines {
-    if deadline is not none { members.push(consumer) }
+  for consumer, heard in @last_heard {
+    if heard is not none { members.push(consumer) }
   }
 
   members
@@ -83,25 +106,28 @@ pub fn Coordinator.members(self) -> List<ConsumerId> {
 // Drops the members that have been silent too long, and makes a new plan if the group has changed.
 // Planning here, and not at each heartbeat, lets members that join together share one rebalance.
 pub fn Coordinator.tick(edit self, now: Time, edit events: List<Event>) {
-  // It drops just the members whose time is up. The others keep their deadlines.
-  claim @deadlines.size == (old @deadlines).size
-  claim every consumer, was in old @deadlines {
-    @deadlines[consumer] == if is_overdue(old @deadlines, consumer, now) { none } else { was }
+  // It drops just the members that have been silent for the timeout that's in force now.
+  claim @last_heard.size == (old @last_heard).size
+  claim every consumer, was in old @last_heard {
+    @last_heard[consumer] == if (old self).is_overdue(consumer, now) { none } else { was }
   }
 
   // It notes the last that it had heard from each of them.
   claim every consumer, was in old @dropped_after {
     @dropped_after[consumer]
-      == if is_overdue(old @deadlines, consumer, now) { @newest_stamps[consumer] } else { was }
+      == if (old self).is_overdue(consumer, now) { @newest_stamps[consumer] } else { was }
   }
 
   // The plan is for the present members, and an unchanged group keeps the one that it has.
   claim @plan.members == @members()
   claim if @members() == old @plan.members { @plan == old @plan }
 
-  // No position changes, and a partition is freed just when its owner's time is up.
+  // No position changes, and a partition is freed just when its owner is out of the group and can
+  // have no lease.
   claim every partition, was in old @partitions {
-    if was.owner is some(owner) and is_overdue(old @deadlines, owner, now) {
+    if was.owner is some(owner)
+        and @last_heard[owner] is none
+        and (every lease in (old @leases)[owner].offered { lease.end <= now }) {
       @partitions[partition].owner is none
         and @partitions[partition].saved == was.saved
         and @partitions[partition].epoch == was.epoch
@@ -110,23 +136,34 @@ pub fn Coordinator.tick(edit self, now: Time, edit events: List<Event>) {
     }
   }
 
-  // A group in which nobody has come, gone or fallen silent isn't disturbed at all.
+  // A group in which nobody has come, gone or fallen silent isn't disturbed at all. A partition
+  // can only change if it was waiting for a member that had already been dropped.
   claim if (old self).members() == old @plan.members
-      and (every deadline in old @deadlines {
-        if deadline is some(time) { now < time }
+      and (every heard in old @last_heard {
+        if heard is some(time) { now < time + @timing.timeout }
       }) {
-    @plan == old @plan and @partitions == old @partitions and events.size == (old events).size
+    @plan == old @plan
+      and events.size == (old events).size
+      and every partition, was in old @partitions {
+        @partitions[partition] == was
+          or (was.owner is some(owner) and (old @last_heard)[owner] is none)
+      }
   }
 
   claim @next_tick == now + @timing.heartbeat
 
   @next_tick = now + @timing.heartbeat
-  for consumer in 0..@deadlines.size {
-    if @deadlines[consumer] is some(deadline) and deadline <= now {
-      @deadlines[consumer] = none
+  for consumer in 0..@last_heard.size {
+    if @last_heard[consumer] is some(heard) and heard + @timing.timeout <= now {
+      @last_heard[consumer] = none
       @dropped_after[consumer] = @newest_stamps[consumer]
-      revoke_all(edit @partitions, consumer)
       events.push(:membership(consumer, :expired))
+    }
+
+    // A member that's dropped may still be reading, under a lease from a longer timeout.
+    if @last_heard[consumer] is none and @leases[consumer].have_run_out(now) {
+      @leases[consumer] = Leases()
+      revoke_all(edit @partitions, consumer)
     }
   }
 
@@ -134,8 +171,10 @@ pub fn Coordinator.tick(edit self, now: Time, edit events: List<Event>) {
   if members != @plan.members { @replan(members, edit events) }
 }
 
-spec fn is_overdue(deadlines: [Time?], consumer: ConsumerId, now: Time) -> Bool {
-  consumer < deadlines.size and deadlines[consumer] is some(deadline) and deadline <= now
+spec fn Coordinator.is_overdue(self, consumer: ConsumerId, now: Time) -> Bool {
+  consumer < @last_heard.size
+    and @last_heard[consumer] is some(heard)
+    and heard + @timing.timeout <= now
 }
 
 fn Coordinator.replan(edit self, members: [ConsumerId], edit events: List<Event>) {
@@ -174,7 +213,7 @@ pub fn Coordinator.receive(
     old @newest_stamps[sender] is some(newest) and newest.incarnation != heartbeat.stamp.incarnation
 
   // For all that the heartbeat shows, its process had already ended when it was dropped.
-  spec may_be_dead = old @deadlines[sender] is none
+  spec may_be_dead = old @last_heard[sender] is none
     and old @dropped_after[sender] is some(last)
     and heartbeat.answered <= last
   spec stays = not heartbeat.is_leaving and not may_be_dead
@@ -189,12 +228,12 @@ pub fn Coordinator.receive(
     @newest_stamps == (old @newest_stamps).with_item_at(sender, heartbeat.stamp)
   }
 
-  // Only the sender's deadline changes. If it's staying, it gets a whole timeout.
-  claim @deadlines
+  // Only the sender's membership changes. If it's staying, its silence counts from now.
+  claim @last_heard
     == if result is none {
-      old @deadlines
+      old @last_heard
     } else {
-      (old @deadlines).with_item_at(sender, if stays { now + @timing.timeout } else { none })
+      (old @last_heard).with_item_at(sender, if stays { now } else { none })
     }
 
   // A position only goes up, to what its present owner reports under the present epoch.
@@ -273,11 +312,17 @@ pub fn Coordinator.receive(
   }
 
   // So that lease never outlasts the time for which the coordinator keeps the sender's partitions.
-  claim if result is some(reply) and heartbeat.sent_at <= now {
+  // One that isn't a member is given nothing to read, and is only told to release what it still
+  // owns.
+  claim if result is some(reply) {
     if stays {
-      @deadlines[sender] is some(deadline) and reply.sent_at + @timing.timeout <= deadline
+      @leases[sender].offered.has(Lease { stamp: reply.stamp, end: reply.sent_at + reply.timeout })
     } else {
-      every partition: PartitionId { not reply.grants.has(partition) }
+      every partition, grant in reply.grants {
+        grant.is_withdrawn
+          and not heartbeat.is_leaving
+          and (old @partitions)[partition].owner == sender
+      }
     }
   }
 
@@ -286,19 +331,25 @@ pub fn Coordinator.receive(
   if newest is some(stamp) and heartbeat.stamp <= stamp { return none }
   @newest_stamps[consumer] = heartbeat.stamp
   has_restarted = newest is some(stamp) and stamp.incarnation != heartbeat.stamp.incarnation
-  was_member = @deadlines[consumer] is not none
+  was_member = @last_heard[consumer] is not none
   is_member = not heartbeat.is_leaving and (was_member or @shows_life_since_drop(heartbeat))
   if membership_change(was_member, is_member, has_restarted) is some(change) {
     events.push(:membership(consumer, change))
   }
 
-  @deadlines[consumer] = if is_member { now + @timing.timeout } else { none }
+  @last_heard[consumer] = if is_member { now } else { none }
+  @leases[consumer].forget_before(heartbeat.answered)
   save_progress(edit @partitions, heartbeat, edit events)
 
   // A restarted member keeps its place in the plan, so it gets the same partitions under new
   // epochs.
   if has_restarted or heartbeat.is_leaving { revoke_all(edit @partitions, consumer) }
   if is_member {
+    @leases[consumer].offer(Lease {
+      stamp: heartbeat.stamp,
+      end: heartbeat.sent_at + @timing.timeout,
+    })
+
     grant_free(edit @partitions, @plan.owners, consumer, edit events)
   }
 

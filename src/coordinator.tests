@@ -247,3 +247,70 @@ test "in a large group, only the one silent member is dropped, and there's one n
   expect not bench.coordinator.members().has(silent)
   expect bench.events.count(event => event is :assigned(_)) == 2
 }
+
+test "a new timeout counts from when the member was last heard" {
+  var bench = ann_owns_both()
+  timeout = each(1s, 10s)
+  bench.tick_after(500ms)
+  bench.coordinator.set_timeout(timeout)
+  bench.tick_after(timeout - 501ms)
+  expect bench.coordinator.members() == [ann]
+  bench.tick_after(1ms)
+  expect bench.coordinator.members() == []
+
+  bench.coordinator.set_timeout(1h)
+  bench.tick_after(500ms)
+  expect bench.coordinator.members() == []
+}
+
+fn Bench.owners(self) -> List<ConsumerId?> { @coordinator.partitions.map(record => record.owner) }
+
+test "a dropped member keeps its partitions for just the longest lease that it may have" {
+  // Her second, third and fourth replies offer leases that end at 3.5s, 2.5s and 1.5s.
+  var bench = ann_owns_both()
+  bench.coordinator.set_timeout(2s)
+  bench.beat(ann)
+  bench.coordinator.set_timeout(1s)
+  bench.beat(ann)
+  (sequence, end) = each((2, 3500ms), (3, 2500ms), (4, 1500ms))
+  _ = bench.deliver(Heartbeat {
+    ..bench.heartbeat(ann),
+    answered: Stamp { incarnation: 1, sequence },
+  })
+
+  bench.tick_after(end - bench.now - 1ms)
+  expect bench.owners() == [ann, ann]
+  bench.tick_after(1ms)
+  expect bench.owners() == [none, none]
+}
+
+// It's 1.5s. Her lease may last until 3.5s, and the plan gives both partitions to bob.
+fn ann_is_dropped_with_a_lease() -> Bench {
+  var bench = ann_owns_both()
+  bench.coordinator.set_timeout(1s)
+  bench.tick_after(500ms)
+  bench.beat(bob)
+  bench.tick_after(500ms)
+  expect bench.coordinator.members() == [bob] and bench.beat(bob) == []
+  bench
+}
+
+test "a dropped member's release, goodbye or restart ends the wait for its lease" {
+  var bench = ann_is_dropped_with_a_lease()
+  progress = Progress { epoch: 1, position: 9 }
+  report = bench.heartbeat(ann, [(0, progress)])
+  release = bench.heartbeat(ann, [(0, Progress { ..progress, is_released: true })])
+  fresh = Stamp { incarnation: 2, sequence: 0 }
+  restart = Heartbeat { ..report, stamp: Stamp { ..fresh, sequence: 1 }, answered: fresh }
+  _ = bench.deliver(each(release, Heartbeat { ..report, is_leaving: true }, restart))
+  expect bench.beat(bob).first() == (0, Grant { epoch: 2, saved: 9 })
+}
+
+test "a reply to a dropped member withdraws all that it has, and doesn't lengthen the wait" {
+  var bench = ann_is_dropped_with_a_lease()
+  bench.coordinator.set_timeout(1h)
+  withdrawn = Grant { epoch: 1, saved: 0, is_withdrawn: true }
+  expect bench.beat(ann) == [(0, withdrawn), (1, withdrawn)]
+  bench.tick_after(2s)
+  expect bench.coordinator.members() == [bob] and bench.owners() == [none, none]
+}

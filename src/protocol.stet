@@ -15,7 +15,7 @@ pub type Interval = Duration where it > 0s
 
 pub data Timing {
   heartbeat: Interval = 500ms,
-  timeout: Interval = 3s,  // How long a heartbeat keeps its sender in the group.
+  timeout: Interval = 3s,  // How long a silent member stays. The coordinator's can change.
   pace: Interval = 100ms,  // How long a message takes to read.
 }
 

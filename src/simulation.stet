@@ -97,7 +97,12 @@ pub type Simulation {
     }
   }
   claim every slot in @consumers {
-    if slot is some(consumer) { agreement.has_backed_lease(consumer, @coordinator, @now) }
+    if slot is some(consumer) {
+      agreement.has_had_answers(consumer, @network.history.heartbeats)
+    }
+  }
+  claim every slot in @consumers {
+    if slot is some(consumer) { agreement.has_backed_lease(consumer, @coordinator) }
   }
   claim every slot in @consumers {
     if slot is some(consumer) {
@@ -257,8 +262,7 @@ fn Simulation.deliver_reply(edit self, reply: Reply, edit events: List<Event>) {
   }
 
   // A reply that's in time stops nothing that's being read, except what it withdraws.
-  claim if (old @consumers)[reply.recipient] is some(was)
-      and @now < reply.sent_at + @scenario.timing.timeout {
+  claim if (old @consumers)[reply.recipient] is some(was) and @now < reply.sent_at + reply.timeout {
     every partition, holding in was.holdings {
       if holding.state is :reading and reply.grants.get(partition)?.is_withdrawn != true {
         @consumers[reply.recipient] is some(consumer)
