@@ -20,9 +20,13 @@ pub fn parse(text: Str) -> (Scenario, Names) {
   var draft = Draft {}
   for index, line in text.trim_prefix("\u{feff}").lines() {
     words = line.cut('#').0.words().list()
-    draft.read_line(words) catch problem {
+    draft.read_line(words, index + 1) catch problem {
       fail Mistake { line: index + 1, message: problem.message }
     }
+  }
+
+  for line, timeout in draft.step_timeouts {
+    draft.check_timeout(timeout) catch problem { fail Mistake { line, message: problem.message } }
   }
 
   draft.finish() catch problem { fail Mistake { line: none, message: problem.message } }
@@ -39,6 +43,8 @@ type Draft {
   end: Time? = none,
   settings_seen: Set<Text> = Set(),
   running: Set<ConsumerId> = Set(),
+  // By line. These are checked last, since the heartbeat may be set further down.
+  step_timeouts: Map<Int, Interval> = Map(),
 }
   // This holds after a line that's refused too, so a huge count is never given its memory.
   claim @roster.topic_of.size <= max_partitions
@@ -46,7 +52,7 @@ type Draft {
 table Directive | form: Str                | is_setting: Bool {
   topic         | "topic NAME PARTITIONS"  | false
   consumer      | "consumer NAME TOPIC..." | false
-  at            | "at TIME join|leave|crash|cut|heal CONSUMER..., at TIME traffic NAME... N/s, at TIME speed CONSUMER... N/s, or at TIME network ..." | false
+  at            | "at TIME join|leave|crash|cut|heal CONSUMER..., at TIME traffic NAME... N/s, at TIME speed CONSUMER... N/s, at TIME timeout TIME, or at TIME network ..." | false
   network       | "network [loss N%] [duplicates N%] [delay TIME..TIME]" | true
   heartbeat     | "heartbeat TIME"         | true
   timeout       | "timeout TIME"           | true
@@ -57,7 +63,7 @@ table Directive | form: Str                | is_setting: Bool {
 
 fn Directive.misused(self) -> Problem { Problem { message: "expected {@form}" } }
 
-fn Draft.read_line(edit self, words: [Str]) {
+fn Draft.read_line(edit self, words: [Str], line: Int) {
   first = words.first() else return
   directive = Directive.from_name(first) else {
     choices = Directive.all.map(each => each.name).join(", ")
@@ -72,7 +78,7 @@ fn Draft.read_line(edit self, words: [Str]) {
   match directive {
     :topic => @add_topic(rest)
     :consumer => @add_consumer(rest)
-    :at => @add_steps(rest)
+    :at => @add_steps(rest, line)
     :network => @conditions = read_conditions(rest)
     :heartbeat => @timing.heartbeat = read_interval(only_word(rest, directive))
     :timeout => @timing.timeout = read_interval(only_word(rest, directive))
@@ -130,7 +136,7 @@ fn look_up(ids: Map<Text, Size>, name: Str, kind: Str) -> Size {
   ids.get(name) else fail Problem { message: "no {kind} named '{name}' is listed above" }
 }
 
-fn Draft.add_steps(edit self, words: [Str]) {
+fn Draft.add_steps(edit self, words: [Str], line: Int) {
   [when, what, ..] = words else fail Directive.at.misused()
   moment = read_time(when)
   if @script.last() is some(last) and moment < last.time {
@@ -152,6 +158,11 @@ fn Draft.add_steps(edit self, words: [Str]) {
     return
   }
 
+  if what == "timeout" {
+    @add_timeout(moment, words[2..], line)
+    return
+  }
+
   verb = Verb.from_name(what) else fail Directive.at.misused()
   if words.size == 2 { fail Directive.at.misused() }
   for name in words[2..] {
@@ -167,6 +178,22 @@ fn Draft.add_steps(edit self, words: [Str]) {
     }
 
     @script.push(Step { time: moment, action: :consumer(verb, consumer) })
+  }
+}
+
+fn Draft.add_timeout(edit self, moment: Time, words: [Str], line: Int) {
+  [word] = words else fail Problem { message: "expected at TIME timeout TIME" }
+  timeout = read_interval(word)
+  @step_timeouts[line] = timeout
+  @script.push(Step { time: moment, action: :timeout(timeout) })
+}
+
+fn Draft.check_timeout(self, timeout: Interval) {
+  // Otherwise every lease would run out before it could be renewed.
+  if timeout <= @timing.heartbeat {
+    fail Problem {
+      message: "the timeout, {timeout}, has to be longer than the heartbeat, {@timing.heartbeat}",
+    }
   }
 }
 
@@ -267,12 +294,7 @@ fn Draft.finish(self) -> (Scenario, Names) {
     fail Problem { message: "the step at {last.time} isn't before the end, at {end}" }
   }
 
-  // Otherwise every lease would run out before it could be renewed.
-  if @timing.timeout <= @timing.heartbeat {
-    fail Problem {
-      message: "the timeout, {@timing.timeout}, has to be longer than the heartbeat, {@timing.heartbeat}",
-    }
-  }
+  @check_timeout(@timing.timeout)
 
   (
     Scenario {

@@ -18,6 +18,7 @@ const whole = """
   at 2s crash bob
   at 3s traffic orders refunds/0 10/s
   at 3s speed bob ann 30/s
+  at 4s timeout 1.5s
   end 1h
   """
 
@@ -38,6 +39,7 @@ test "every kind of line is read" {
       Step { time: 3s, action: :traffic(:partition(2), 10) },
       Step { time: 3s, action: :speed(1, 30) },
       Step { time: 3s, action: :speed(0, 30) },
+      Step { time: 4s, action: :timeout(1500ms) },
     ],
     end: 1h,
   }
@@ -101,6 +103,25 @@ test "speed needs a listed consumer, which needn't be running, and a rate from 1
   expect mistake_in("at 1s speed a t 1/s") == "3: no consumer named 't' is listed above"
   word = each("0/s", "1001/s", "0.5/s", "10")
   expect mistake_in("at 1s speed a {word}") == "3: '{word}' isn't a whole rate from 1/s to 1000/s"
+}
+
+test "a timeout step needs one time, written as for the setting" {
+  expect mistake_in("at 0s join a\nat 1s timeout 5s\nat 2s timeout {each("", "1s 2s")}\nend 5s")
+    == "5: expected at TIME timeout TIME"
+  word = each("0s", "-1s", "1000.5ms", "5", "a")
+  expect mistake_in("at 1s timeout {word}").starts_with("3: ")
+  expect mistake_in("at 1s timeout {word}") == mistake_in("timeout {word}")
+}
+
+test "a timeout step has to be longer than the heartbeat, wherever that's set" {
+  too_short = "4: the timeout, 1s, has to be longer than the heartbeat, 1s"
+  expect mistake_in("at 0s join a\nat 2s timeout 1s\nheartbeat 1s\nend 5s") == too_short
+  expect mistake_in("heartbeat 1s\nat 2s timeout 1s\nat 2s timeout {each("9s", "1ms")}\nend 5s")
+    == too_short
+  expect mistake_in("at 2s timeout 500ms\nend 5s")
+    == "3: the timeout, 500ms, has to be longer than the heartbeat, 500ms"
+  expect mistake_in("at 2s timeout 501ms\nend 5s") == "nothing"
+  expect mistake_in("at 2s timeout 101ms\nheartbeat 100ms\nend 5s") == "nothing"
 }
 
 test "traffic to an unknown topic or partition is a mistake" {

@@ -1,7 +1,7 @@
 // All that a run is made from.
 import ./ids { ConsumerId, PartitionId, TopicId }
 import ./network { Conditions }
-import ./protocol { Time, Timing }
+import ./protocol { Interval, Time, Timing }
 import ./rate { Speed, WriteRate }
 import ./roster { Roster }
 
@@ -21,6 +21,7 @@ pub type Action =
   | network(Conditions)
   | traffic(Target, WriteRate)
   | speed(ConsumerId, Speed)
+  | timeout(Interval)
 
 pub type Target = topic(TopicId) | partition(PartitionId)
 pub type Verb = join | leave | crash | cut | heal

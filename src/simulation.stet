@@ -7,7 +7,7 @@ import ./events { Event }
 import ./feed { Feeds }
 import ./ids { ConsumerId, PartitionId }
 import ./network { Network }
-import ./protocol { Heartbeat, Reply, Time }
+import ./protocol { Heartbeat, Reply, Time, Timing }
 import ./rate { Speed }
 import ./scenario { Action, Scenario }
 
@@ -66,12 +66,12 @@ pub type Simulation {
   // The rest are why. Each is a claim of its own, since that's much quicker to prove.
   claim coverage.covers_packets(@ticked, @network.history)
   claim @consumers.size == @coordinator.newest_stamps.size
-    and @coordinator.timing == @scenario.timing
+    and @coordinator.timing == Timing { ..@scenario.timing, timeout: @coordinator.timing.timeout }
     and @coordinator.roster == @scenario.roster
   claim every id, slot in @consumers {
     if slot is some(consumer) {
       consumer.id == id
-        and consumer.timing == @coordinator.timing
+        and consumer.timing == @scenario.timing
         and consumer.newest_answered.incarnation == consumer.newest_sent.incarnation
         and consumer.newest_sent.incarnation <= @start_count
     }
@@ -162,6 +162,7 @@ fn Simulation.perform(edit self, action: Action, edit events: List<Event>) {
   events.push(:scripted(action))
   match action {
     :network(conditions) => @network.conditions = conditions
+    :timeout(timeout) => @coordinator.set_timeout(timeout)
     :traffic(_, _) => {}  // The feeds have had every rate from the start.
     :speed(id, speed) => {
       @speeds[id] = speed

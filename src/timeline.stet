@@ -37,6 +37,7 @@ pub fn Timeline.add(edit self, now: Time, event: Event) {
     :scripted(:speed(id, speed)) => {
       @say(now, "* {@labels.consumers[id]} now reads {speed.with_commas()}/s")
     }
+    :scripted(:timeout(timeout)) => @say(now, "* the timeout is now {seconds(timeout)}")
     :membership(id, change) => @say(now, membership_line(change, @labels.consumers[id]))
     :assigned(assignment) => @add_assignment(now, assignment)
     :partition(change) => {
