@@ -120,8 +120,14 @@ fn Partition.row(self, end: Int) -> Text {
 // Returns the model after the same run, once it has checked that they made the same reads.
 fn run_beside(scenario: Scenario) -> Model {
   var simulation = Simulation(scenario), by_ms = Map<Int, List<Event>>()
-  while simulation.advance() is some(events) {
+  var lapses = Set<(Int, Size)>()  // When whose lease reached its own end.
+  loop {
+    lease_ends = simulation.consumers.map(slot => slot?.lease_end)
+    events = simulation.advance() else break
     by_ms.get_or_insert(simulation.now.ms(), []).extend(events)
+    for consumer, end in lease_ends {
+      if end == simulation.now { lapses.add((simulation.now.ms(), consumer)) }
+    }
   }
 
   var model = new_model(scenario), reads = List<Read>()
@@ -129,14 +135,16 @@ fn run_beside(scenario: Scenario) -> Model {
     events = by_ms.get(ms) else []
     for event in events {
       if event is :scripted(action) { model.perform(action, scenario.roster.topic_of, ms) }
-      if event is :partition(change) and change.kind is :stopped(cause) and cause != :released {
+      if event is :partition(change)
+          and change.kind is :stopped(cause)
+          and (cause is :left | :crashed or lapses.has((ms, change.consumer))) {
         model.partitions[change.partition].reader = none
       }
     }
 
     model.write_and_read(scenario.timing.pace.ms(), ms)
 
-    // Packets arrive after the reads.
+    // Packets arrive after the reads, and so does a reply that cuts a lease short.
     for event in events {
       :partition(change) = event else continue
       (consumer, partition, position) = (change.consumer, change.partition, change.position)

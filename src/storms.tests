@@ -6,7 +6,7 @@ import ./events { Cause, Event, Kind, PartitionEvent }
 import ./ids { ConsumerId }
 import ./load_model
 import ./network { Conditions, Delay }
-import ./protocol { Timing }
+import ./protocol { Stamp, Timing }
 import ./report
 import ./roster { Roster }
 import ./scenario { Action, Names, Scenario, Step, Verb }
@@ -135,6 +135,20 @@ fn with_load(scenario: Scenario) -> Scenario {
   half = script.size / 2
   mixed = script[..half] + scenario.script + script[half..]
   Scenario { ..scenario, script: mixed.sorted_by(step => step.time) }
+}
+
+// Raises and lowers the timeout, often at the same time as other steps, and puts it back for the
+// calm.
+fn with_timeouts(scenario: Scenario) -> Scenario {
+  var rng = random.new(scenario.seed + 3), script = copy scenario.script
+  for _ in 0..rng.between(1, 20) {
+    times = [scenario.script[rng.below(scenario.script.size)].time, rng.below(200) * 100ms]
+    timeout = [501ms, 1s, 3s, 8s][rng.below(4)]
+    script.push(Step { time: times[rng.below(2)], action: :timeout(timeout) })
+  }
+
+  script.push(Step { time: calm_from, action: :timeout(scenario.timing.timeout) })
+  Scenario { ..scenario, script: script.sorted_by(step => step.time) }
 }
 
 // What an onlooker knows about one partition.
@@ -311,19 +325,45 @@ fn Graveyard.expect_no_ghost(self, coordinator: Coordinator) {
   }
 }
 
+// Rule 14. This goes by the script's timeouts, and by when each consumer's newest stamp changed.
+type Silences { heard: Map<ConsumerId, (Stamp, Duration)> = Map() }
+
+fn Silences.see(edit self, simulation: Simulation, scenario: Scenario, events: [Event]) {
+  (now, coordinator) = (simulation.now, simulation.coordinator)
+  var timeout = scenario.timing.timeout
+  for step in scenario.script {
+    if step.time <= now and step.action is :timeout(later) { timeout = later }
+  }
+
+  is_check = now.ms() % scenario.timing.heartbeat.ms() == 0
+  for id, newest in coordinator.newest_stamps {
+    stamp = newest else continue
+    edit heard = @heard.get_or_insert(id, (stamp, now))
+    if heard.0 != stamp { heard = (stamp, now) }
+    if is_check and now - heard.1 >= timeout {
+      expect not coordinator.members().has(id)
+    } else {
+      expect not events.has(:membership(id, :expired))
+    }
+  }
+}
+
 // What runs have reached, to show that their checks had something to find.
 type Reach {
   kinds: List<Kind> = [],
   has_called_off_a_release: Bool = false,  // The plan gave it back before the release had arrived.
   has_given_one_back: Bool = false,
   has_passed_over_a_last_owner: Bool = false,  // It was a member, but the load had to be even.
+  has_read_while_dropped: Bool = false,
 }
 
 fn check_run(scenario: Scenario, edit reach: Reach) {
   var simulation = Simulation(scenario), has_group_changed = false, moves = List<Int>()
   var watches = List.filled(scenario.roster.topic_of.size, Watch {})
-  var planned = simulation.coordinator.plan.owners, graveyard = Graveyard {}
+  var planned = simulation.coordinator.plan.owners, graveyard = Graveyard {}, silences = Silences {}
+  has_timeout_step = scenario.script.any(step => step.action is :timeout(_))
   while simulation.advance() is some(events) {
+    silences.see(simulation, scenario, events)
     for event in events {
       // Rule 2, once the storm is over.
       expect simulation.now < settled_from
@@ -363,6 +403,10 @@ fn check_run(scenario: Scenario, edit reach: Reach) {
     for partition, record in simulation.coordinator.partitions {
       watches[partition].see_saved(record.saved)
       if record.owner is none { watches[partition].owner = none }
+      if record.owner is some(owner) and simulation.coordinator.last_heard[owner] is none {
+        expect has_timeout_step  // Rule 15
+        if watches[partition].is_being_read { reach.has_read_while_dropped = true }
+      }
     }
   }
 
@@ -409,6 +453,42 @@ test "every rule holds through a storm with traffic and speeds" (seed: u32) {
 // Rules 10 and 11.
 test "a storm's reads and backlogs are those of the plain model" (seed: u32) {
   scenario = with_load(random_scenario(seed, :small))
+  load_model.expect_same_as_model(scenario, names_for(scenario.roster))
+}
+
+test "every rule holds while the timeout changes" (seed: u32, scale: Scale, has_outages: Bool) {
+  var reach = Reach {}
+  scenario = if has_outages { outage_scenario(seed, scale) } else { random_scenario(seed, scale) }
+  check_run(with_timeouts(scenario), edit reach)
+}
+
+test "the changes of timeout drop some members that are still reading" {
+  var reach = Reach {}
+  scale = each(Scale.all)
+  for seed in 0..20 {
+    check_run(with_timeouts(random_scenario(seed, scale)), edit reach)
+  }
+
+  expect reach.has_read_while_dropped
+}
+
+test "reads and backlogs are those of the plain model while the timeout changes" (seed: u32) {
+  scenario = with_timeouts(with_load(random_scenario(seed, :small)))
+  load_model.expect_same_as_model(scenario, names_for(scenario.roster))
+}
+
+test "a reply that cuts a lease short comes after that millisecond's reads" {
+  scenario = with_timeouts(with_load(random_scenario(375_000, :small)))
+  var simulation = Simulation(scenario), kinds = List<Kind>()
+  while simulation.advance() is some(events) {
+    for event in events {
+      if simulation.now == 19_114ms and event is :partition(change) and change.consumer == 2 {
+        kinds.push_unique(change.kind)
+      }
+    }
+  }
+
+  expect kinds == [:consumed, :stopped(:lease_ended)]
   load_model.expect_same_as_model(scenario, names_for(scenario.roster))
 }
 
