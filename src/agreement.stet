@@ -246,3 +246,29 @@ pub proof fn keeps_standing_grants(
     }
   }
 }
+
+// The lease that a consumer takes from a reply is backed, since the offer was.
+pub proof fn backs_new_lease(
+  before: Consumer,
+  after: Consumer,
+  coordinator: Coordinator,
+  reply: Reply,
+  history: History,
+  now: Time,
+) {
+  require history.has(:reply(reply)), would_heed(before, reply)
+  require has_backed_offers(before, coordinator, history.replies, now)
+  require after.id == before.id, after.newest_answered == reply.stamp
+  require every partition, holding in after.holdings {
+    if holding.state is :reading {
+      now < reply.lease_end()
+        and after.lease_end == reply.lease_end()
+        and reply.grants.get(partition) is some(grant)
+        and grant.epoch == holding.epoch
+        and not grant.is_withdrawn
+        and not before.has_released(partition, grant.epoch)
+    }
+  }
+
+  claim has_backed_lease(after, coordinator)
+}

@@ -55,11 +55,9 @@ pub type Coordinator {
       }
     }
   }
-  // All that a dropped member still owns is withdrawn, so no further reply lets it read.
-  claim every partition, record in @partitions {
-    if record.owner is some(owner) and @last_heard[owner] is none {
-      @plan.owners[partition] != owner
-    }
+  // The plan names only its members.
+  claim every planned in @plan.owners {
+    if planned is some(consumer) { @plan.members.has(consumer) }
   }
   // The plan leaves a partition out only if none of its members subscribes to it.
   claim every partition, planned in @plan.owners {
@@ -79,6 +77,15 @@ pub fn Coordinator.new(roster: Roster, timing: Timing) -> Coordinator {
     last_heard: List.filled(roster.subscriptions.size, none),
     leases: List.filled(roster.subscriptions.size, Leases()),
     dropped_after: List.filled(roster.subscriptions.size, none),
+  }
+}
+
+// All that a dropped member still owns is withdrawn, so no further reply lets it read.
+pub spec fn Coordinator.withdraws_from_dropped(self) -> Bool {
+  every partition, record in @partitions {
+    if record.owner is some(owner) and @last_heard[owner] is none {
+      @plan.owners[partition] != owner
+    }
   }
 }
 
@@ -121,6 +128,13 @@ pub fn Coordinator.tick(edit self, now: Time, edit events: List<Event>) {
   // The plan is for the present members, and an unchanged group keeps the one that it has.
   claim @plan.members == @members()
   claim if @members() == old @plan.members { @plan == old @plan }
+  claim @withdraws_from_dropped()
+
+  // No lease is forgotten before it's over.
+  claim every consumer, was in old @leases {
+    @leases[consumer] == was
+      or (@leases[consumer].offered.is_empty() and every lease in was.offered { lease.end <= now })
+  }
 
   // No position changes, and a partition is freed just when its owner is out of the group and can
   // have no lease.
@@ -312,17 +326,39 @@ pub fn Coordinator.receive(
   }
 
   // So that lease never outlasts the time for which the coordinator keeps the sender's partitions.
-  // One that isn't a member is given nothing to read, and is only told to release what it still
-  // owns.
+  // One that isn't a member is granted nothing new.
   claim if result is some(reply) {
     if stays {
       @leases[sender].offered.has(Lease { stamp: reply.stamp, end: reply.sent_at + reply.timeout })
     } else {
-      every partition, grant in reply.grants {
-        grant.is_withdrawn
-          and not heartbeat.is_leaving
-          and (old @partitions)[partition].owner == sender
+      every partition, _ in reply.grants {
+        not heartbeat.is_leaving and (old @partitions)[partition].owner == sender
       }
+    }
+  }
+
+  claim if (old self).withdraws_from_dropped() { @withdraws_from_dropped() }
+
+  // An earlier lease still counts, unless the heartbeat shows that a later reply has replaced it.
+  claim every id, was in old @leases {
+    if id != sender { @leases[id] == was }
+  }
+
+  claim if result is not none {
+    every was in (old @leases)[sender].offered {
+      if was.stamp >= heartbeat.answered {
+        any lease in @leases[sender].offered {
+          lease == was or (lease.stamp == heartbeat.stamp and lease.end >= was.end)
+        }
+      }
+    }
+  }
+
+  // No other lease counts, so none keeps a partition waiting for nothing.
+  claim if result is some(reply) {
+    every lease in @leases[sender].offered {
+      ((old @leases)[sender].offered.has(lease) and lease.stamp >= heartbeat.answered)
+        or (stays and lease.stamp == reply.stamp and lease.end == reply.sent_at + reply.timeout)
     }
   }
 

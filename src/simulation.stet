@@ -63,6 +63,8 @@ pub type Simulation {
   claim every slot in @consumers {
     if slot is some(consumer) { protocol.is_in_order(consumer.holdings) }
   }
+  // Only a step changes the timeout.
+  claim every method except [advance, perform] { @coordinator.timing == old @coordinator.timing }
   // The rest are why. Each is a claim of its own, since that's much quicker to prove.
   claim coverage.covers_packets(@ticked, @network.history)
   claim @consumers.size == @coordinator.newest_stamps.size
@@ -78,6 +80,7 @@ pub type Simulation {
   }
   claim every reply in @network.history.replies { protocol.is_in_order(reply.grants) }
   claim agreement.is_past(@network.history, @coordinator, @now, @start_count)
+  claim @coordinator.withdraws_from_dropped()
   claim agreement.remembers(@coordinator, @network.history.replies)
   claim agreement.repeats_standing_grants(@coordinator, @network.history.replies)
   claim agreement.revives_no_grant(@network.history.replies)
@@ -116,6 +119,8 @@ pub type Simulation {
   }
 
 pub fn Simulation.new(scenario: Scenario) -> Simulation {
+  claim result.coordinator.timing == scenario.timing
+
   Simulation {
     scenario,
     coordinator: Coordinator(scenario.roster, scenario.timing),
@@ -159,6 +164,9 @@ fn Simulation.next_due(self) -> Time {
 }
 
 fn Simulation.perform(edit self, action: Action, edit events: List<Event>) {
+  claim @coordinator.timing.timeout
+    == if action is :timeout(timeout) { timeout } else { old @coordinator.timing.timeout }
+
   events.push(:scripted(action))
   match action {
     :network(conditions) => @network.conditions = conditions
@@ -279,6 +287,12 @@ fn Simulation.deliver_reply(edit self, reply: Reply, edit events: List<Event>) {
     agreement.keeps_standing_grants(consumer, @coordinator, reply, @network.history)
   }
 
+  spec before = consumer
   consumer.receive(reply, @now, edit events)
+  proof if agreement.would_heed(before, reply) {
+    agreement.backs_new_lease(before, consumer, @coordinator, reply, @network.history, @now)
+  }
+
+  prove agreement.has_backed_lease(consumer, @coordinator)
   if consumer.phase is :gone { @consumers[reply.recipient] = none }
 }
