@@ -83,6 +83,14 @@ test mistake_in {
   "heartbeat 3s\nend 1s"        => "0: the timeout, 3s, has to be longer than the heartbeat, 3s"
 }
 
+test "a third dot in a delay is a mistake, in the setting or a step" {
+  expect mistake_in("network delay 100ms...5s\nend 60s")
+    == "3: the delay 100ms...5s has three dots in a row, but a range has two, as in 100ms..0.5s"
+  valid = "network delay 100ms..0.5s\nat .5s network delay .5s..1s"
+  expect mistake_in("{valid}\nend 5s") == "nothing"
+  expect mistake_in("{valid}\nat 2s network delay 0ms...2m loss 5%\nend 5s").starts_with("5: ")
+}
+
 test "a step needs a time, a known verb and a consumer" {
   expect mistake_in(each("at 1s", "at 1s join", "at 1s dance a")).starts_with("3: expected at TIME")
 }
