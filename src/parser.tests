@@ -91,6 +91,31 @@ test "a third dot in a delay is a mistake, in the setting or a step" {
   expect mistake_in("{valid}\nat 2s network delay 0ms...2m loss 5%\nend 5s").starts_with("5: ")
 }
 
+// Returns the delay of the setting or step that begins with these words, or none if it's refused.
+fn delay_in(start: Str, word: Str) -> Delay? {
+  (scenario, _) = parse("end 1s\n{start} delay {word}") catch mistake {
+    expect mistake.line == 2
+    return none
+  }
+
+  step = scenario.script.first() else return scenario.conditions.delay
+  :network(conditions) = step.action else panic("the only step is the network's")
+  conditions.delay
+}
+
+test "a range is accepted just if it's two times in order, with two dots between them" {
+  times = [("0ms", 0s), ("100ms", 100ms), (".5s", 500ms), ("0.5s", 500ms), ("5s", 5s), ("2m", 2m)]
+  start = each("network", "at 0s network")
+  dots = ".".repeat(each(2..=4))
+  for (low, least) in times {
+    for (high, most) in times {
+      is_range = dots == ".." and not high.starts_with(".") and least <= most
+      expect delay_in(start, "{low}{dots}{high}")
+        == if is_range { Delay { least, most } } else { none }
+    }
+  }
+}
+
 test "a step needs a time, a known verb and a consumer" {
   expect mistake_in(each("at 1s", "at 1s join", "at 1s dance a")).starts_with("3: expected at TIME")
 }
