@@ -56,7 +56,7 @@ The rest:
 - A partition's last owner is the consumer that the coordinator last granted it to, however that consumer went, and for the rest of the run. An assignment that never led to a grant doesn't count.
 - A refused save is reported only if it differs from the saved position.
 - A cut lasts until `heal`, even through a crash and a new join. Cutting a cut link, or healing a whole one, does nothing.
-- A scenario is refused if it uses a name before listing it, lists a name or a setting twice, joins a consumer that's running, crashes or leaves one that isn't, has a step out of order or not before `end`, or has a `timeout` no longer than its `heartbeat`. Times are whole milliseconds.
+- A scenario is refused if it uses a name before listing it, lists a name or a setting twice, joins a consumer that's running, crashes or leaves one that isn't, has a step out of order or not before `end`, has three dots in a row in a delay, or has a `timeout` no longer than its `heartbeat`. Times are whole milliseconds.
 - `timeout` steps are compared with the heartbeat once every line has been read. So the first that's too short is reported after any other mistake on a line, and before one in the file as a whole.
 - A scenario may have at most 100,000 partitions, of all its topics together. The `topic` line that takes the total past that is refused at once, however long its number is.
 - Nothing else limits a scenario's size, and one that doesn't fit in memory exits with 102.

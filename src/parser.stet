@@ -266,6 +266,13 @@ fn read_percent(word: Str) -> Percent {
 }
 
 fn read_delay(word: Str) -> Delay {
+  // A time can begin with a dot, so a third could be either a slip or a decimal point.
+  if word.contains("...") {
+    fail Problem {
+      message: "the delay {word} has three dots in a row, but a range has two, as in 100ms..0.5s",
+    }
+  }
+
   (low, high) = word.cut_text("..")
   least = read_time(low)
   most = read_time(high else low)
