@@ -5,7 +5,7 @@ import ./events { Assignment, Event, Membership, PartitionEvent }
 import ./ids { ConsumerId, PartitionId }
 import ./leases { Lease, Leases }
 import ./ownership { Ownership }
-import ./protocol { Epoch, Grant, Heartbeat, Interval, Reply, Stamp, Time, Timing }
+import ./protocol { Epoch, Grant, Heartbeat, Interval, Progress, Reply, Stamp, Time, Timing }
 import ./roster { Roster }
 
 pub type Coordinator {
@@ -271,6 +271,14 @@ pub fn Coordinator.receive(
     }
   }
 
+  // A save is reported as refused just if work is lost by that.
+  claim (old events).is_prefix_of(events)
+  claim every index in (old events).size..events.size {
+    is_no_false_refusal(events[index], heartbeat, old @partitions)
+  }
+
+  claim if result is not none { reports_lost_work(events, heartbeat, old @partitions) }
+
   // A partition that's free, or that the sender gives up by releasing it, leaving or restarting, is
   // the sender's under a new epoch if it's staying and the plan says so. Otherwise it's left free.
   claim if result is not none {
@@ -410,6 +418,38 @@ spec fn releases(heartbeat: Heartbeat, partition: PartitionId, epoch: Epoch) -> 
   heartbeat.progress.get(partition) is some(progress)
     and progress.epoch == epoch
     and progress.is_released
+}
+
+// The grant is over, and the position is neither the one that stood saved when it ended, nor the
+// one that's saved now.
+spec fn is_lost_work(record: Ownership, sender: ConsumerId, progress: Progress) -> Bool {
+  (record.owner != sender or record.epoch != progress.epoch)
+    and record.endings.get(progress.epoch - 1) != progress.position
+    and record.saved != progress.position
+}
+
+spec fn is_no_false_refusal(event: Event, heartbeat: Heartbeat, partitions: [Ownership]) -> Bool {
+  if event is :partition(change) and change.kind is :refused {
+    change.consumer == heartbeat.sender
+      and heartbeat.progress.get(change.partition) is some(progress)
+      and change.position == progress.position
+      and change.partition < partitions.size
+      and is_lost_work(partitions[change.partition], heartbeat.sender, progress)
+  }
+}
+
+spec fn reports_lost_work(events: [Event], heartbeat: Heartbeat, partitions: [Ownership]) -> Bool {
+  every partition, progress in heartbeat.progress {
+    if partition < partitions.size
+        and is_lost_work(partitions[partition], heartbeat.sender, progress) {
+      events.has(:partition(PartitionEvent {
+        kind: :refused,
+        partition,
+        consumer: heartbeat.sender,
+        position: progress.position,
+      }))
+    }
+  }
 }
 
 table membership_change(was_member: Bool, is_member: Bool, has_restarted: Bool) -> Membership? {

@@ -7,6 +7,8 @@ pub type Ownership {
   pub readonly last_owner: ConsumerId? = none,  // Who it was last granted to, even if that's over.
   pub readonly epoch: Epoch = 0,
   pub readonly saved: Position = 0,
+  // The position that stood saved as each grant ended, from epoch 1 on.
+  pub readonly endings: List<Position> = [],
 }
   claim every method { @saved >= old @saved and @epoch >= old @epoch }
   claim if @owner is not none { @last_owner == @owner }
@@ -14,6 +16,16 @@ pub type Ownership {
   // Each new owner has a new epoch, and only gets a partition that nobody owns.
   claim every method {
     @owner is none or @owner == old @owner or (old @owner is none and @epoch > old @epoch)
+  }
+  // Each grant has an ending as soon as it's over, however it ends, and that never changes.
+  claim @endings.size == if @owner is none { @epoch } else { @epoch - 1 }
+  claim every method {
+    @endings
+      == if old @owner is not none and @owner is none {
+        old @endings + [@saved]
+      } else {
+        old @endings
+      }
   }
 
 pub fn Ownership.new() -> Ownership { Ownership {} }
@@ -30,6 +42,7 @@ pub fn Ownership.grant(edit self, consumer: ConsumerId) {
 pub fn Ownership.revoke(edit self) {
   claim @owner is none and @epoch == old @epoch and @saved == old @saved
 
+  if @owner is not none { @endings.push(@saved) }
   @owner = none
 }
 
@@ -49,6 +62,6 @@ pub fn Ownership.save(edit self, sender: ConsumerId, progress: Progress) -> Bool
 
   if @owner != sender or @epoch != progress.epoch { return false }
   @saved = max(@saved, progress.position)
-  if progress.is_released { @owner = none }
+  if progress.is_released { @revoke() }
   true
 }
