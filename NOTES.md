@@ -19,6 +19,7 @@
 13. Messages that nobody reads cost no time or memory.
 14. A member is never dropped before it has been silent for the timeout that's then in force.
 15. In a scenario with no `timeout` step, no lease is cut short, and a dropped member's partitions are free at once.
+16. A save is never reported as refused if that position stood saved when its grant ended.
 
 ## Other rules
 The owner has settled these five:
@@ -54,7 +55,7 @@ The rest:
 - Of the assignments with the fewest moves, one that takes the fewest partitions from their owners is chosen, not counting those already on their way to a member. So a member gives up a partition that it's waiting for before one that it's reading, and a partition that was on its way to a member who has gone stays put if it can.
 - A move is a partition that one assignment gives to one member and the next gives to another. If the previous assignment gave it to nobody, it's a move when it goes to anyone but its last owner, even if that isn't a member. One that has never been granted is then no move wherever it goes.
 - A partition's last owner is the consumer that the coordinator last granted it to, however that consumer went, and for the rest of the run. An assignment that never led to a grant doesn't count.
-- A refused save is reported only if it differs from the saved position.
+- A partition is left out of the line about a refused save if its position is the saved one now, or is the one that stood saved when the grant that it's reported under ended, however that ended. With no partition left, there's no line. The save is still refused.
 - A cut lasts until `heal`, even through a crash and a new join. Cutting a cut link, or healing a whole one, does nothing.
 - A scenario is refused if it uses a name before listing it, lists a name or a setting twice, joins a consumer that's running, crashes or leaves one that isn't, has a step out of order or not before `end`, has three dots in a row in a delay, or has a `timeout` no longer than its `heartbeat`. Times are whole milliseconds.
 - `timeout` steps are compared with the heartbeat once every line has been read. So the first that's too short is reported after any other mistake on a line, and before one in the file as a whole.

@@ -475,8 +475,9 @@ fn save_progress(edit partitions: [Ownership], heartbeat: Heartbeat, edit events
   for partition, progress in heartbeat.progress {
     is_saved = partitions[partition].save(heartbeat.sender, progress)
 
-    // A consumer repeats a release until it hears back, which isn't worth reporting.
-    if not is_saved and progress.position != partitions[partition].saved {
+    // A consumer repeats its positions until it hears back. Refusing one that has been saved loses
+    // nothing, so it isn't reported.
+    if not is_saved and not partitions[partition].has_saved(progress) {
       events.push(:partition(PartitionEvent {
         kind: :refused,
         partition,

@@ -221,6 +221,31 @@ test "a release that's repeated isn't reported as refused" {
   expect not bench.events.any(event => event is :partition(PartitionEvent { kind: :refused, .. }))
 }
 
+test "a position that stood saved isn't reported as refused, however its grant ended" {
+  var bench = ann_owns_both()
+  saved = Progress { epoch: 1, position: 6 }
+  report = bench.heartbeat(ann, [(1, saved)])
+  release = bench.heartbeat(ann, [(1, Progress { ..saved, is_released: true })])
+  restart = Heartbeat { ..report, stamp: Stamp { incarnation: 2, sequence: 1 } }
+  _ = bench.deliver(each(report, release, restart, Heartbeat { ..report, is_leaving: true }))
+  bench.tick_after(3s)
+
+  // Bob has it under two more grants, which end at #20 and #30.
+  bench.beat(bob)
+  bench.tick_after(500ms)
+  bench.beat(bob)
+  for epoch in 2..=3 {
+    bench.beat(bob, [(1, Progress { epoch, position: epoch * 10, is_released: true })])
+  }
+
+  position = each(5, 6, 7, 20, 30)
+  late = bench.heartbeat(ann, [(1, Progress { epoch: 1, position })])
+  _ = bench.deliver(Heartbeat { ..late, stamp: Stamp { incarnation: 2, sequence: 2 } })
+  refusal = PartitionEvent { kind: :refused, partition: 1, consumer: ann, position }
+  expect bench.events.has(:partition(refusal)) == (position != 6 and position != 30)
+  expect bench.coordinator.partitions[1].saved == 30
+}
+
 test "a withdrawal is called off if the newcomer leaves first" {
   var bench = ann_owns_both()
   bench.beat(bob)

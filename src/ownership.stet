@@ -65,3 +65,8 @@ pub fn Ownership.save(edit self, sender: ConsumerId, progress: Progress) -> Bool
   if progress.is_released { @revoke() }
   true
 }
+
+// Says whether this position is saved now, or stood saved when the grant that it's under ended.
+pub fn Ownership.has_saved(self, progress: Progress) -> Bool {
+  progress.position == @saved or progress.position == @endings.get(progress.epoch - 1)
+}
