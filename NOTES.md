@@ -20,6 +20,7 @@
 14. A member is never dropped before it has been silent for the timeout that's then in force.
 15. In a scenario with no `timeout` step, no lease is cut short, and a dropped member's partitions are free at once.
 16. A save is never reported as refused if that position stood saved when its grant ended.
+17. No packet is sent before the last step of its millisecond.
 
 ## Other rules
 The owner has settled these five:

@@ -134,6 +134,13 @@ pub fn Simulation.new(scenario: Scenario) -> Simulation {
 // Moves on to the next time that anything is due, and returns what happened then. Returns none once
 // the run is over.
 pub fn Simulation.advance(edit self) -> List<Event>? {
+  // No packet is sent before the last step of its millisecond: no step follows a sending here, and
+  // none is left for a later call at the same time.
+  claim before Simulation.perform { Network.send never called }
+  claim if result is not none and @scenario.script.get(@steps_done) is some(step) {
+    step.time > @now
+  }
+
   next = @next_due()
   if next >= @scenario.end { return none }
   if next < @now { panic("nothing is ever due in the past") }
@@ -166,6 +173,7 @@ fn Simulation.next_due(self) -> Time {
 fn Simulation.perform(edit self, action: Action, edit events: List<Event>) {
   claim @coordinator.timing.timeout
     == if action is :timeout(timeout) { timeout } else { old @coordinator.timing.timeout }
+  claim never uses Network.send
 
   events.push(:scripted(action))
   match action {

@@ -516,3 +516,26 @@ test "traffic and speeds change no assignment, pause or packet count" (seed: u32
   scenario = random_scenario(seed, :small)
   expect rebalancing_of(with_load(scenario)) == rebalancing_of(scenario)
 }
+
+// Each consumer that leaves first leaves and joins again, in the same millisecond.
+fn with_rejoins(scenario: Scenario) -> Scenario {
+  var script = List<Step>()
+  for step in scenario.script {
+    if step.action is :consumer(:leave, id) {
+      script.extend([step, Step { ..step, action: :consumer(:join, id) }])
+    }
+
+    script.push(step)
+  }
+
+  Scenario { ..scenario, script }
+}
+
+// Rule 17.
+test "a step that changes the network does the same wherever it is in its millisecond" (seed: u32) {
+  scenario = with_rejoins(random_scenario(seed, :small))
+  script = scenario.script.sorted_by(
+    step => (step.time, step.action is not :network(_) | :consumer(:cut | :heal, _))
+  )
+  expect rebalancing_of(Scenario { ..scenario, script }) == rebalancing_of(scenario)
+}
