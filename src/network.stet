@@ -24,7 +24,7 @@ fn Packet.link(self) -> ConsumerId {
 
 pub data Traffic { sent: Size = 0, lost: Size = 0, duplicated: Size = 0 }
 
-// All that was ever sent, for proofs. It doesn't exist when the program runs.
+// All that was ever posted, for proofs. It doesn't exist when the program runs.
 pub spec data History { heartbeats: List<Heartbeat> = [], replies: List<Reply> = [] }
 
 pub spec fn History.has(self, packet: Packet) -> Bool {
@@ -46,12 +46,14 @@ pub type Network {
   pub readonly traffic: Traffic = Traffic {},
   rng: random.Rng,
   cut_links: Set<ConsumerId> = Set(),
+  outbox: Deque<Packet> = Deque(),
   in_flight: Heap<Flight> = Heap(),
   flight_count: Size = 0,
   pub readonly history: ProofOnly<History> = proof_only(History {}),
 }
+  claim every packet in @outbox { @history.has(packet) }
   claim every flight in @in_flight.items() { @history.has(flight.packet) }
-  claim every method except [send] { identical(@history, old @history) }
+  claim every method except [post] { identical(@history, old @history) }
 
 // The number keeps packets that arrive together in the order that they were sent.
 type Flight { arrival: Time, number: Size, packet: Packet }
@@ -67,10 +69,22 @@ pub fn Network.cut(edit self, link: ConsumerId) { @cut_links.add(link) }
 
 pub fn Network.heal(edit self, link: ConsumerId) { @cut_links.swap_remove(link) }
 
-pub fn Network.send(edit self, take packet: Packet, now: Time) {
+// The packet waits for the next `flush`, and meets the network as it is then.
+pub fn Network.post(edit self, take packet: Packet) {
   claim identical(@history, (old @history).plus(old packet))
 
   @history = proof_only(@history.plus(packet))
+  @outbox.push_back(packet)
+}
+
+// Sends all that has been posted, in the same order.
+pub fn Network.flush(edit self, now: Time) {
+  while @outbox.pop_front() is some(packet) { @send(packet, now) }
+}
+
+fn Network.send(edit self, take packet: Packet, now: Time) {
+  proved require @history.has(packet)
+
   @traffic.sent += 1
   if @cut_links.has(packet.link()) or @happens(@conditions.loss) {
     @traffic.lost += 1

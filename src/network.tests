@@ -4,8 +4,10 @@ fn Network.send_numbered(edit self, sender: ConsumerId, count: Size) {
   for sequence in 0..count {
     stamp = Stamp { incarnation: 1, sequence }
     answered = Stamp { incarnation: 1, sequence: 0 }
-    @send(:heartbeat(Heartbeat { sender, stamp, answered, sent_at: 0s }), 0s)
+    @post(:heartbeat(Heartbeat { sender, stamp, answered, sent_at: 0s }))
   }
+
+  @flush(0s)
 }
 
 fn Network.numbers_received(edit self, now: Time) -> List<Int> {

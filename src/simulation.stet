@@ -192,7 +192,7 @@ fn Simulation.perform(edit self, action: Action, edit events: List<Event>) {
     :consumer(:crash, id) => @kill(id, edit events)
     :consumer(:join, id) => {
       // The last process may still be leaving. It can't wait for its farewell, but if it has only
-      // just left, it still has its goodbye to send.
+      // just left, it still has its goodbye to post.
       @tick_consumer(id, edit events)
       @kill(id, edit events)
       @start_count += 1
@@ -222,7 +222,7 @@ fn Simulation.tick_consumer(edit self, id: ConsumerId, edit events: List<Event>)
   // These make the proof quicker.
   prove coverage.covers_holdings(@ticked, consumer)
   prove agreement.holds_only_grants(consumer, @network.history.replies)
-  if due is some(heartbeat) { @network.send(:heartbeat(heartbeat), @now) }
+  if due is some(heartbeat) { @network.post(:heartbeat(heartbeat)) }
 }
 
 // A consumer is on time if it has noticed the end of its lease.
@@ -236,8 +236,10 @@ fn Simulation.tick_coordinator(edit self, edit events: List<Event>) {
   @coordinator.tick(@now, edit events)
 }
 
-// Returns false if no more have arrived.
+// Sends what has been posted, which may arrive at once, and delivers the next packet. Returns false
+// if no more have arrived.
 fn Simulation.deliver_packet(edit self, edit events: List<Event>) -> Bool {
+  @network.flush(@now)
   packet = @network.receive(@now) else return false
   match packet {
     :heartbeat(heartbeat) => @deliver_heartbeat(heartbeat, edit events)
@@ -261,7 +263,7 @@ fn Simulation.deliver_heartbeat(edit self, heartbeat: Heartbeat, edit events: Li
   }
 
   reply = @coordinator.receive(heartbeat, @now, edit events) else return
-  @network.send(:reply(reply), @now)
+  @network.post(:reply(reply))
 }
 
 fn Simulation.deliver_reply(edit self, reply: Reply, edit events: List<Event>) {
