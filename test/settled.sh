@@ -1,0 +1,33 @@
+#!/bin/sh
+# A settled group's time has to follow its reads, its packets and the positions in them. So each
+# large group is compared with a small one that has about as many of those.
+set -eu
+
+# Prints a scenario of $1 consumers and $2 partitions, which lasts $3 seconds.
+group() {
+  echo "topic orders $2"
+  seq -f 'consumer c%g orders' "$1"
+  seq -f 'at 0s join c%g' "$1"
+  echo "end $3s"
+}
+
+# Runs a scenario, and prints its processor time, which other work on the machine hardly changes.
+seconds_for() {
+  (timeout 100 "$PROGRAM" "$1" > "$1.out" && times > used) || { echo "$1 didn't finish" >&2; exit 1; }
+  grep -qF '1 assignment, 0 moves, 0 pauses' "$1.out" || { tail -n 4 "$1.out" >&2; exit 1; }
+  awk -F '[ms ]+' 'NR == 2 { print ($1 + $3) * 60 + $2 + $4 }' used
+}
+
+# Compares the scenarios in the files small and large.
+expect_alike() {
+  small=$(seconds_for small)
+  large=$(seconds_for large)
+  echo "$1: the small group took ${small}s, and the large one ${large}s"
+  awk "BEGIN { exit !($large <= 4 * $small + 1) }"
+}
+
+group 10 100000 60 > small
+group 1000 100000 60 > large
+expect_alike "the most partitions"
+grep -qF '59,400,000 messages read, 0 rereads' small.out
+grep -qF '59,400,000 messages read, 0 rereads' large.out
