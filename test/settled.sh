@@ -3,11 +3,12 @@
 # large group is compared with a small one that has about as many of those.
 set -eu
 
-# Prints a scenario of $1 consumers and $2 partitions, which lasts $3 seconds.
+# Prints a scenario of $1 consumers and $2 partitions, which lasts $3 seconds. They join $4
+# milliseconds apart.
 group() {
   echo "topic orders $2"
   seq -f 'consumer c%g orders' "$1"
-  seq -f 'at 0s join c%g' "$1"
+  seq "$1" | awk -v gap="$4" '{ print "at " $1 * gap "ms join c" $1 }'
   echo "end $3s"
 }
 
@@ -26,8 +27,22 @@ expect_alike() {
   awk "BEGIN { exit !($large <= 4 * $small + 1) }"
 }
 
-group 10 100000 60 > small
-group 1000 100000 60 > large
+# In these, the large group has 100 times the consumers and partitions, for 1/100 of the time. First,
+# each consumer acts in milliseconds of its own, which shows any look at all the others.
+slow='heartbeat 20s
+timeout 1m
+pace 10s'
+{ group 100 100 50000 100; echo "$slow"; } > small
+{ group 10000 10000 500 1; echo "$slow"; } > large
+expect_alike "acting apart"
+
+# Then they act together, so that what shows is any look at all the partitions.
+group 20 200 6000 0 > small
+group 2000 20000 60 0 > large
+expect_alike "acting together"
+
+group 10 100000 60 0 > small
+group 1000 100000 60 0 > large
 expect_alike "the most partitions"
 grep -qF '59,400,000 messages read, 0 rereads' small.out
 grep -qF '59,400,000 messages read, 0 rereads' large.out
