@@ -22,10 +22,14 @@ pub type Coordinator {
   pub readonly leases: List<Leases>,
   // By consumer, what its newest stamp was when it was last dropped.
   pub readonly dropped_after: List<Stamp?>,
+  // By consumer, the partitions that the plan gives it, or that it owned when the plan was made. It
+  // can have no others until the next plan, so its heartbeats only have to look at these.
+  stakes: List<List<PartitionId>>,
 }
   claim @partitions.size == @roster.topic_of.size and @plan.owners.size == @partitions.size
   claim @newest_stamps.size == @last_heard.size and @dropped_after.size == @last_heard.size
-  claim @leases.size == @last_heard.size
+  claim @leases.size == @last_heard.size and @stakes.size == @last_heard.size
+  claim every consumer, stake in @stakes { is_stake(stake, @partitions, @plan.owners, consumer) }
   claim every method { @roster == old @roster }
   claim every method except [set_timeout] { @timing == old @timing }
   // Only a heartbeat can change a saved position, and only a tick can change the plan.
@@ -77,6 +81,7 @@ pub fn Coordinator.new(roster: Roster, timing: Timing) -> Coordinator {
     last_heard: List.filled(roster.subscriptions.size, none),
     leases: List.filled(roster.subscriptions.size, Leases()),
     dropped_after: List.filled(roster.subscriptions.size, none),
+    stakes: List.filled(roster.subscriptions.size, []),
   }
 }
 
@@ -177,7 +182,7 @@ pub fn Coordinator.tick(edit self, now: Time, edit events: List<Event>) {
     // A member that's dropped may still be reading, under a lease from a longer timeout.
     if @last_heard[consumer] is none and @leases[consumer].have_run_out(now) {
       @leases[consumer] = Leases()
-      revoke_all(edit @partitions, consumer)
+      revoke_all(edit @partitions, consumer, @stakes[consumer])
     }
   }
 
@@ -212,7 +217,42 @@ fn Coordinator.replan(edit self, members: [ConsumerId], edit events: List<Event>
     }
   }
 
+  @stakes = find_stakes(@partitions, plan.owners, @stakes.size)
   @plan = plan
+}
+
+// The stake is in order, and has every partition that the consumer owns or is planned to.
+spec fn is_stake(
+  stake: [PartitionId],
+  partitions: [Ownership],
+  planned: [ConsumerId?],
+  consumer: ConsumerId,
+) -> Bool {
+  planned.size == partitions.size
+    and (every later in 0..stake.size {
+      every earlier in 0..later { stake[earlier] < stake[later] }
+    })
+    and every partition, record in partitions {
+      if record.owner == consumer or planned[partition] == consumer { stake.has(partition) }
+    }
+}
+
+fn find_stakes(
+  partitions: [Ownership],
+  planned: [ConsumerId?],
+  consumer_count: Size,
+) -> List<List<PartitionId>> {
+  require planned.size == partitions.size
+  claim result.size == consumer_count
+  claim every consumer, stake in result { is_stake(stake, partitions, planned, consumer) }
+
+  var stakes = List.filled(consumer_count, List<PartitionId>())
+  for partition, record in partitions {
+    if record.owner is some(owner) { stakes[owner].push(partition) }
+    if planned[partition] is some(next) and next != record.owner { stakes[next].push(partition) }
+  }
+
+  stakes
 }
 
 // Returns none for a heartbeat that's a duplicate, or was overtaken by a later one.
@@ -387,14 +427,17 @@ pub fn Coordinator.receive(
 
   // A restarted member keeps its place in the plan, so it gets the same partitions under new
   // epochs.
-  if has_restarted or heartbeat.is_leaving { revoke_all(edit @partitions, consumer) }
+  if has_restarted or heartbeat.is_leaving {
+    revoke_all(edit @partitions, consumer, @stakes[consumer])
+  }
+
   if is_member {
     @leases[consumer].offer(Lease {
       stamp: heartbeat.stamp,
       end: heartbeat.sent_at + @timing.timeout,
     })
 
-    grant_free(edit @partitions, @plan.owners, consumer, edit events)
+    grant_free(edit @partitions, @plan.owners, consumer, @stakes[consumer], edit events)
   }
 
   Reply {
@@ -403,7 +446,7 @@ pub fn Coordinator.receive(
     sent_at: heartbeat.sent_at,
     timeout: @timing.timeout,
     is_farewell: heartbeat.is_leaving,
-    grants: grants_of(@partitions, @plan.owners, consumer),
+    grants: grants_of(@partitions, @plan.owners, consumer, @stakes[consumer]),
   }
 }
 
@@ -488,8 +531,9 @@ fn save_progress(edit partitions: [Ownership], heartbeat: Heartbeat, edit events
   }
 }
 
-fn revoke_all(edit partitions: [Ownership], consumer: ConsumerId) {
-  for edit record in partitions {
+fn revoke_all(edit partitions: [Ownership], consumer: ConsumerId, stake: [PartitionId]) {
+  for partition in stake {
+    edit record = partitions[partition]
     if record.owner == consumer { record.revoke() }
   }
 }
@@ -498,9 +542,10 @@ fn grant_free(
   edit partitions: [Ownership],
   planned: [ConsumerId?],
   consumer: ConsumerId,
+  stake: [PartitionId],
   edit events: List<Event>,
 ) {
-  require planned.size == partitions.size
+  proved require is_stake(stake, partitions, planned, consumer)
   claim every partition, was in old partitions {
     if was.owner is none and planned[partition] == consumer {
       partitions[partition].owner == consumer
@@ -511,7 +556,8 @@ fn grant_free(
     }
   }
 
-  for partition, edit record in partitions {
+  for partition in stake {
+    edit record = partitions[partition]
     if record.owner is none and planned[partition] == consumer {
       record.grant(consumer)
       events.push(:partition(PartitionEvent {
@@ -528,12 +574,15 @@ fn grants_of(
   partitions: [Ownership],
   planned: [ConsumerId?],
   consumer: ConsumerId,
+  stake: [PartitionId],
 ) -> Map<PartitionId, Grant> {
+  proved require is_stake(stake, partitions, planned, consumer)
   claim lists_owned(result, partitions, planned, consumer)
   claim protocol.is_in_order(result)
 
   var grants = Map<PartitionId, Grant>()
-  for partition, record in partitions {
+  for partition in stake {
+    record = partitions[partition]
     if record.owner == consumer {
       grants[partition] = Grant {
         epoch: record.epoch,
