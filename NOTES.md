@@ -21,6 +21,7 @@
 15. In a scenario with no `timeout` step, no lease is cut short, and a dropped member's partitions are free at once.
 16. A save is never reported as refused if that position stood saved when its grant ended.
 17. No packet is sent before the last step of its millisecond.
+18. A settled group's time follows its reads, its packets and the positions in them, and not consumers times partitions.
 
 ## Other rules
 The owner has settled these five:

@@ -1,4 +1,5 @@
 // Runs the coordinator and the consumers through a scenario. They meet only through the network.
+import ./agenda { Agenda }
 import ./agreement
 import ./consumer { Consumer }
 import ./coordinator { Coordinator }
@@ -22,6 +23,7 @@ pub type Simulation {
   // By consumer, and none for one that has no process.
   pub readonly consumers: List<Consumer?>,
   speeds: List<Speed?>,  // By consumer. These outlast its processes.
+  agenda: Agenda,
   // For proofs, what has happened in the consumers' ticks. It includes every read.
   ticked: ProofOnly<List<Event>> = proof_only([]),
 }
@@ -65,6 +67,9 @@ pub type Simulation {
   }
   // Only a step changes the timeout.
   claim every method except [advance, perform] { @coordinator.timing == old @coordinator.timing }
+  // The agenda is never out of date.
+  claim @agenda.times.size == @consumers.size
+  claim every id, slot in @consumers { @agenda.times[id] == slot?.next_tick() }
   // The rest are why. Each is a claim of its own, since that's much quicker to prove.
   claim coverage.covers_packets(@ticked, @network.history)
   claim @consumers.size == @coordinator.newest_stamps.size
@@ -128,6 +133,7 @@ pub fn Simulation.new(scenario: Scenario) -> Simulation {
     feeds: Feeds(scenario),
     consumers: List.filled(scenario.roster.subscriptions.size, none),
     speeds: List.filled(scenario.roster.subscriptions.size, none),
+    agenda: Agenda(scenario.roster.subscriptions.size),
   }
 }
 
@@ -153,7 +159,10 @@ pub fn Simulation.advance(edit self) -> List<Event>? {
   }
 
   // Consumers go first, so that a lease that ends just as its member expires is seen to end first.
-  for id in 0..@consumers.size { @tick_consumer(id, edit events) }
+  while @agenda.first() is some(alarm) and alarm.time <= @now {
+    @tick_consumer(alarm.consumer, edit events)
+  }
+
   while @deliver_packet(edit events) {}
   if @coordinator.next_tick <= @now { @tick_coordinator(edit events) }
   events
@@ -163,10 +172,7 @@ fn Simulation.next_due(self) -> Time {
   var next = @coordinator.next_tick
   if @scenario.script.get(@steps_done) is some(step) { next = min(next, step.time) }
   if @network.next_arrival() is some(arrival) { next = min(next, arrival) }
-  for slot in @consumers {
-    if slot is some(consumer) { next = min(next, consumer.next_tick()) }
-  }
-
+  if @agenda.first() is some(alarm) { next = min(next, alarm.time) }
   next
 }
 
@@ -188,6 +194,7 @@ fn Simulation.perform(edit self, action: Action, edit events: List<Event>) {
     :consumer(:heal, id) => @network.heal(id)
     :consumer(:leave, id) => if edit @consumers[id] is some(consumer) {
       consumer.leave(@now, edit events)
+      @agenda.set(id, consumer.next_tick())
     }
     :consumer(:crash, id) => @kill(id, edit events)
     :consumer(:join, id) => {
@@ -197,6 +204,7 @@ fn Simulation.perform(edit self, action: Action, edit events: List<Event>) {
       @kill(id, edit events)
       @start_count += 1
       @consumers[id] = Consumer(id, @start_count, @scenario.timing, @now)
+      @agenda.set(id, @consumers[id]?.next_tick())
       @start_turns(id)
     }
   }
@@ -204,12 +212,15 @@ fn Simulation.perform(edit self, action: Action, edit events: List<Event>) {
 
 fn Simulation.start_turns(edit self, id: ConsumerId) {
   speed = @speeds[id] else return
-  if edit @consumers[id] is some(consumer) { consumer.set_speed(speed, @now) }
+  edit consumer = @consumers[id] else return
+  consumer.set_speed(speed, @now)
+  @agenda.set(id, consumer.next_tick())
 }
 
 fn Simulation.kill(edit self, id: ConsumerId, edit events: List<Event>) {
   if edit @consumers[id] is some(consumer) { consumer.crash(edit events) }
   @consumers[id] = none
+  @agenda.set(id, none)
 }
 
 fn Simulation.tick_consumer(edit self, id: ConsumerId, edit events: List<Event>) {
@@ -217,6 +228,7 @@ fn Simulation.tick_consumer(edit self, id: ConsumerId, edit events: List<Event>)
   if consumer.next_tick() > @now { return }
   spec earlier_count = events.size
   due = consumer.tick(@now, @feeds, edit events)
+  @agenda.set(id, consumer.next_tick())
   @ticked = proof_only(@ticked + events[earlier_count..])
 
   // These make the proof quicker.
@@ -305,4 +317,5 @@ fn Simulation.deliver_reply(edit self, reply: Reply, edit events: List<Event>) {
 
   prove agreement.has_backed_lease(consumer, @coordinator)
   if consumer.phase is :gone { @consumers[reply.recipient] = none }
+  @agenda.set(reply.recipient, @consumers[reply.recipient]?.next_tick())
 }
