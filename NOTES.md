@@ -50,7 +50,7 @@ The rest:
 - A consumer that crashes and joins again before it's dropped gets the same partitions back, from their saved positions. That's no change to the group.
 - A consumer that leaves repeats its goodbye until it's answered, or until it joins again. If no goodbye arrives before word of the new join does, that's like a crash, and what it hadn't saved is reread.
 - If a consumer joins again in the millisecond that a goodbye of its own is due, that goodbye meets the network as all of that millisecond's steps leave it. Such goodbyes are sent in the order of their joins, before any other packet.
-- A consumer that was dropped comes back only when it has had a reply since the drop, which takes one extra heartbeat, or when it joins again. So a late packet can't bring back one that has died.
+- A dropped consumer is admitted by a heartbeat, however late, that shows a reply since the drop or a restart since it was last heard. The first takes one extra heartbeat. Goodbyes, duplicates and overtaken heartbeats admit nobody. If it has died, it's dropped again like any silent member.
 - A consumer whose lease ran out, but that wasn't dropped, carries on where it stopped and rereads nothing.
 - If a later assignment calls a move off after the withdrawal was sent, the owner may still release the partition, and gets it back after a short pause.
 - A partition whose subscribers have all gone keeps its saved position until one joins.

@@ -326,7 +326,7 @@ test "a restart's late heartbeat admits a consumer that has died, and it's dropp
     """
 }
 
-test "so does a late heartbeat that shows a reply since the drop" {
+test "a consumer that's cut, dropped and healed, and then crashes, is admitted too" {
   text = report_of("""
     topic o 2
     consumer ann o

@@ -266,11 +266,11 @@ pub fn Coordinator.receive(
   spec is_restart =
     old @newest_stamps[sender] is some(newest) and newest.incarnation != heartbeat.stamp.incarnation
 
-  // For all that the heartbeat shows, its process had already ended when it was dropped.
-  spec may_be_dead = old @last_heard[sender] is none
+  // The sender was dropped, and shows neither a reply since then nor a restart.
+  spec is_kept_out = old @last_heard[sender] is none
     and old @dropped_after[sender] is some(last)
     and heartbeat.answered <= last
-  spec stays = not heartbeat.is_leaving and not may_be_dead
+  spec stays = not heartbeat.is_leaving and not is_kept_out
   claim @plan == old @plan and @dropped_after == old @dropped_after
   claim (result is none)
     == (old @newest_stamps[sender] is some(newest) and heartbeat.stamp <= newest)
@@ -416,7 +416,7 @@ pub fn Coordinator.receive(
   @newest_stamps[consumer] = heartbeat.stamp
   has_restarted = newest is some(stamp) and stamp.incarnation != heartbeat.stamp.incarnation
   was_member = @last_heard[consumer] is not none
-  is_member = not heartbeat.is_leaving and (was_member or @shows_life_since_drop(heartbeat))
+  is_member = not heartbeat.is_leaving and (was_member or @may_admit(heartbeat))
   if membership_change(was_member, is_member, has_restarted) is some(change) {
     events.push(:membership(consumer, change))
   }
@@ -450,10 +450,9 @@ pub fn Coordinator.receive(
   }
 }
 
-// A heartbeat can outlive its sender, and admitting a dead process would take partitions from the
-// living. So one that was dropped has to have had a reply since then. A newer process always
-// passes, since its stamps are all higher.
-fn Coordinator.shows_life_since_drop(self, heartbeat: Heartbeat) -> Bool {
+// A process that was dropped has to have had a reply since then. A newer process always passes,
+// since its stamps are all higher. Either may have died since it sent the heartbeat.
+fn Coordinator.may_admit(self, heartbeat: Heartbeat) -> Bool {
   if @dropped_after[heartbeat.sender] is some(last) { heartbeat.answered > last } else { true }
 }
 

@@ -74,7 +74,7 @@ fn delay_from(time: Time, delay: Duration) -> Step {
   Step { time, action: :network(Conditions { delay: Delay { least: delay, most: delay } }) }
 }
 
-test "a crashed consumer's last heartbeat, arriving after it's been dropped, stops nobody" {
+test "a late heartbeat that shows no reply since the drop, and no restart, stops nobody" {
   // The heartbeats that are sent at 2.5s arrive at 8.5s.
   script = [
     at(0s, :join, ann),

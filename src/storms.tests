@@ -303,8 +303,8 @@ fn expect_reported(scenario: Scenario, moves: [Int]) {
   expect text.contains("Totals\n  {assignments}, {moves.sum().with_noun("move", "moves")},")
 }
 
-// Rule 2. The coordinator can be wrong about who's there, so this doesn't take its word for it: a
-// process that had already ended when it was dropped is never a member again.
+// Rule 2. If the process that was last heard had ended by the drop, it can have had no reply since.
+// So it takes a later process's heartbeat to admit that consumer, though that may have died too.
 type Graveyard { processes: Set<(ConsumerId, Size)> = Set() }
 
 fn last_heard_incarnation(coordinator: Coordinator, id: ConsumerId) -> Size {
