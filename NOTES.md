@@ -1,7 +1,7 @@
 # Notes
 
 ## Open questions
-- Is it right that a member's partitions can wait after a lowered timeout has dropped it? It may be cut off and still reading under its old, longer lease, so granting them at once would break rule 5. The coordinator can't tell that from a crash. For now it drops the member on time, as the ticket says, and holds back only the grants. The other safe way is to put off the drop too.
+None.
 
 ## Rules that must always hold
 1. A partition goes only to a consumer that subscribes to its topic.
@@ -18,18 +18,19 @@
 12. `traffic` and `speed` change no assignment, pause or packet count, and a scenario with neither has nothing about them in its report.
 13. Messages that nobody reads cost no time or memory.
 14. A member is never dropped before it has been silent for the timeout that's then in force.
-15. In a scenario with no `timeout` step, no lease is cut short, and a dropped member's partitions are free at once.
+15. In a scenario with no `timeout` step, no lease is cut short or longer than the timeout, and a dropped member's partitions are free at once.
 16. A save is never reported as refused if that position stood saved when its grant ended.
 17. No packet is sent before the last step of its millisecond.
 18. A settled group's time follows its reads, its packets and the positions in them, and not consumers times partitions.
 
 ## Other rules
-The owner has settled these five:
+The owner has settled these six:
 - The coordinator doesn't crash. It can be unreachable, but forgets nothing.
 - A member that hasn't been heard for a timeout has left the group, even if only the network hid it, and so its partitions move.
 - A join happens at its scripted time, and doesn't wait for the same consumer's goodbye.
 - An even load comes before staying put. The load is made as even as the subscriptions allow.
 - Planning is fast enough, and there's no limit on consumers.
+- A lowered timeout drops a member on time, and only its partitions wait for the old lease.
 
 The rest:
 - Every partition's log starts at #0. If any `traffic` step names a topic or one of its partitions, all that topic's partitions start the run empty, at 0/s. The others never run out.

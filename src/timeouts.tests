@@ -350,3 +350,63 @@ test "a shorter lease only ends the wait once a heartbeat shows that it arrived"
   lines = timeline_after("at 2s timeout 1s\nat {cut} cut bob")
   expect lines.any(line => line.starts_with("{grant}  coordinator grants to ann: orders/1"))
 }
+
+test "a crash just after the timeout is lowered is dropped on time, and waits for the old lease" {
+  input = """
+    topic o 2
+    consumer ann o
+    consumer bob o
+    network delay 10ms
+    at 0s join ann bob
+    at 1s timeout 20s
+    at 5s timeout 3s
+    at 5.4s crash bob
+    end 26s
+    """
+
+  expect report_of(input) == """
+    Seed 1. The network starts with loss 0%, duplicates 0%, delay 10ms..10ms.
+
+    Timeline
+        0.000s  * ann joins
+        0.000s  * bob joins
+        0.010s  coordinator admits ann
+        0.010s  coordinator admits bob
+        0.500s  ASSIGNMENT 1, with 0 moves
+                  ann  +o/0
+                  bob  +o/1
+        0.510s  coordinator grants to ann: o/0 at #0
+        0.510s  coordinator grants to bob: o/1 at #0
+        0.520s  ann starts reading: o/0 at #0
+        0.520s  bob starts reading: o/1 at #0
+        1.000s  * the timeout is now 20.000s
+        5.000s  * the timeout is now 3.000s
+        5.400s  * bob crashes
+        5.400s  bob stops reading: o/1 at #48
+        8.500s  coordinator drops bob, who has gone silent
+        8.500s  ASSIGNMENT 2, with 1 move
+                  ann  o/0 +o/1
+        8.500s  coordinator withdraws from bob: o/1
+       24.510s  coordinator grants to ann: o/1 at #45
+       24.520s  ann starts reading: o/1 at #45
+
+    Pauses
+      partition    from      for  because      next reader
+      o/1        5.400s  19.120s  bob crashed  ann
+
+    Reread messages
+      partition     from  by   messages
+      o/1        24.600s  ann  #45 to #47
+
+    At the end, 26.000s
+      partition  owner  reader  saved  first unread
+      o/0        ann    ann      #250          #254
+      o/1        ann    ann       #55           #59
+
+    Totals
+      2 assignments, 1 move, 1 pause
+      313 messages read, 3 rereads
+      126 packets sent, 0 lost, 0 duplicated
+
+    """
+}
