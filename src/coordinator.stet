@@ -229,12 +229,16 @@ spec fn is_stake(
   consumer: ConsumerId,
 ) -> Bool {
   planned.size == partitions.size
-    and (every later in 0..stake.size {
-      every earlier in 0..later { stake[earlier] < stake[later] }
-    })
+    and is_ascending(stake)
     and every partition, record in partitions {
       if record.owner == consumer or planned[partition] == consumer { stake.has(partition) }
     }
+}
+
+spec fn is_ascending(stake: [PartitionId]) -> Bool {
+  every later in 0..stake.size {
+    every earlier in 0..later { stake[earlier] < stake[later] }
+  }
 }
 
 fn find_stakes(
@@ -248,6 +252,18 @@ fn find_stakes(
 
   var stakes = List.filled(consumer_count, List<PartitionId>())
   for partition, record in partitions {
+    invariant stakes.size == consumer_count
+    invariant every stake in stakes {
+      every done in stake { done < partition }
+    }
+
+    invariant every stake in stakes { is_ascending(stake) }
+    invariant every consumer, stake in stakes {
+      every done in 0..partition {
+        if partitions[done].owner == consumer or planned[done] == consumer { stake.has(done) }
+      }
+    }
+
     if record.owner is some(owner) { stakes[owner].push(partition) }
     if planned[partition] is some(next) and next != record.owner { stakes[next].push(partition) }
   }
@@ -514,7 +530,23 @@ fn save_progress(edit partitions: [Ownership], heartbeat: Heartbeat, edit events
     }
   }
 
+  claim (old events).is_prefix_of(events)
+  claim every index in (old events).size..events.size {
+    is_no_false_refusal(events[index], heartbeat, old partitions)
+  }
+
+  claim reports_lost_work(events, heartbeat, old partitions)
+
   for partition, progress in heartbeat.progress {
+    invariant (old events).is_prefix_of(events)
+    invariant every waiting, was in old partitions {
+      if _rest.has(waiting) { partitions[waiting] == was }
+    }
+
+    invariant every index in (old events).size..events.size {
+      is_no_false_refusal(events[index], heartbeat, old partitions)
+    }
+
     is_saved = partitions[partition].save(heartbeat.sender, progress)
 
     // A consumer repeats its positions until it hears back. Refusing one that has been saved loses
@@ -531,6 +563,21 @@ fn save_progress(edit partitions: [Ownership], heartbeat: Heartbeat, edit events
 }
 
 fn revoke_all(edit partitions: [Ownership], consumer: ConsumerId, stake: [PartitionId]) {
+  proved require every partition, record in partitions {
+    if record.owner == consumer { stake.has(partition) }
+  }
+
+  claim every partition, was in old partitions {
+    if was.owner == consumer {
+      partitions[partition].owner is none
+        and partitions[partition].last_owner == was.last_owner
+        and partitions[partition].saved == was.saved
+        and partitions[partition].epoch == was.epoch
+    } else {
+      partitions[partition] == was
+    }
+  }
+
   for partition in stake {
     edit record = partitions[partition]
     if record.owner == consumer { record.revoke() }
@@ -553,6 +600,11 @@ fn grant_free(
     } else {
       partitions[partition] == was
     }
+  }
+
+  claim (old events).is_prefix_of(events)
+  claim every index in (old events).size..events.size {
+    events[index] is :partition(change) and change.kind is :granted
   }
 
   for partition in stake {
@@ -580,7 +632,12 @@ fn grants_of(
   claim protocol.is_in_order(result)
 
   var grants = Map<PartitionId, Grant>()
-  for partition in stake {
+  for index, partition in stake {
+    invariant protocol.is_in_order(grants)
+    invariant every at in 0..grants.size {
+      every later in index..stake.size { grants.key_at(at) < stake[later] }
+    }
+
     record = partitions[partition]
     if record.owner == consumer {
       grants[partition] = Grant {
