@@ -163,7 +163,10 @@ pub fn Simulation.advance(edit self) -> List<Event>? {
     @tick_consumer(alarm.consumer, edit events)
   }
 
-  while @deliver_packet(edit events) {}
+  while @deliver_packet(edit events) {
+    invariant @are_on_time()
+  }
+
   if @coordinator.next_tick <= @now { @tick_coordinator(edit events) }
   events
 }
@@ -237,13 +240,15 @@ fn Simulation.tick_consumer(edit self, id: ConsumerId, edit events: List<Event>)
   if due is some(heartbeat) { @network.post(:heartbeat(heartbeat)) }
 }
 
-// A consumer is on time if it has noticed the end of its lease.
-spec fn is_on_time(slot: Consumer?, now: Time) -> Bool {
-  if slot is some(consumer) and consumer.lease_end is some(end) { now < end }
+// Each consumer has noticed the end of its lease.
+spec fn Simulation.are_on_time(self) -> Bool {
+  every slot in @consumers {
+    if slot is some(consumer) and consumer.lease_end is some(end) { @now < end }
+  }
 }
 
 fn Simulation.tick_coordinator(edit self, edit events: List<Event>) {
-  proved require every slot in @consumers { is_on_time(slot, @now) }
+  proved require @are_on_time()
 
   @coordinator.tick(@now, edit events)
 }
@@ -251,6 +256,8 @@ fn Simulation.tick_coordinator(edit self, edit events: List<Event>) {
 // Sends what has been posted, which may arrive at once, and delivers the next packet. Returns false
 // if no more have arrived.
 fn Simulation.deliver_packet(edit self, edit events: List<Event>) -> Bool {
+  claim if (old self).are_on_time() { @are_on_time() }
+
   @network.flush(@now)
   packet = @network.receive(@now) else return false
   match packet {
@@ -280,6 +287,7 @@ fn Simulation.deliver_heartbeat(edit self, heartbeat: Heartbeat, edit events: Li
 
 fn Simulation.deliver_reply(edit self, reply: Reply, edit events: List<Event>) {
   proved require @network.history.has(:reply(reply))
+  claim if (old self).are_on_time() { @are_on_time() }
 
   // A new owner starts at the position that's saved now, however long the reply was on its way.
   claim if (old @consumers)[reply.recipient] is some(was)
