@@ -119,9 +119,10 @@ pub fn Consumer.tick(edit self, now: Time, feeds: Feeds, edit events: List<Event
   }
 
   // It passes over no message without reading it, and reads no other.
+  claim (old events).is_prefix_of(events)
   claim every partition, was in old @holdings {
     if @holdings.get(partition)?.position != was.position {
-      events.has(:partition(PartitionEvent {
+      events[(old events).size..].has(:partition(PartitionEvent {
         kind: :consumed,
         partition,
         consumer: @id,
@@ -130,7 +131,6 @@ pub fn Consumer.tick(edit self, now: Time, feeds: Feeds, edit events: List<Event
     }
   }
 
-  claim (old events).is_prefix_of(events)
   claim every index in (old events).size..events.size {
     if events[index] is :partition(change) and change.kind is :consumed {
       change.consumer == @id

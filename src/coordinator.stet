@@ -94,6 +94,22 @@ pub spec fn Coordinator.withdraws_from_dropped(self) -> Bool {
   }
 }
 
+pub spec fn Coordinator.has_only_members_as_owners(self) -> Bool {
+  every record in @partitions {
+    if record.owner is some(owner) { @last_heard[owner] is not none }
+  }
+}
+
+// Each lease ends within a timeout from now, and a member's by the time that it could be dropped.
+pub spec fn Coordinator.has_no_long_lease(self, now: Time) -> Bool {
+  every consumer, heard in @last_heard {
+    every lease in @leases[consumer].offered {
+      lease.end <= now + @timing.timeout
+        and if heard is some(time) { lease.end <= time + @timing.timeout }
+    }
+  }
+}
+
 pub fn Coordinator.set_timeout(edit self, timeout: Interval) {
   claim identical(self, Coordinator { ..old self, timing: Timing { ..old @timing, timeout } })
 
@@ -153,6 +169,12 @@ pub fn Coordinator.tick(edit self, now: Time, edit events: List<Event>) {
     } else {
       @partitions[partition] == was
     }
+  }
+
+  // So if no lease is left from a longer timeout, a dropped member's partitions are free at once.
+  claim if (old self).has_no_long_lease(now) {
+    @has_no_long_lease(now)
+      and if (old self).has_only_members_as_owners() { @has_only_members_as_owners() }
   }
 
   // A group in which nobody has come, gone or fallen silent isn't disturbed at all. A partition
@@ -402,6 +424,10 @@ pub fn Coordinator.receive(
   }
 
   claim if (old self).withdraws_from_dropped() { @withdraws_from_dropped() }
+  claim if (old self).has_only_members_as_owners() { @has_only_members_as_owners() }
+  claim if (old self).has_no_long_lease(now) and heartbeat.sent_at <= now {
+    @has_no_long_lease(now)
+  }
 
   // An earlier lease still counts, unless the heartbeat shows that a later reply has replaced it.
   claim every id, was in old @leases {

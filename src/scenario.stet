@@ -14,6 +14,10 @@ pub data Scenario {
   end: Time,
 }
 
+pub spec fn Scenario.has_fixed_timeout(self) -> Bool {
+  every step in @script { step.action is not :timeout(_) }
+}
+
 pub data Step { time: Time, action: Action }
 
 pub type Action =

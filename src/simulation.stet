@@ -67,6 +67,19 @@ pub type Simulation {
   }
   // Only a step changes the timeout.
   claim every method except [advance, perform] { @coordinator.timing == old @coordinator.timing }
+  // With no `timeout` step, no lease is longer than the timeout, as it's offered or as it's held.
+  claim if @scenario.has_fixed_timeout() {
+    every reply in @network.history.replies { reply.timeout == @scenario.timing.timeout }
+  }
+  claim if @scenario.has_fixed_timeout() {
+    every slot in @consumers {
+      if slot is some(consumer) and consumer.lease_end is some(end) {
+        end <= @now + @scenario.timing.timeout
+      }
+    }
+  }
+  // And a dropped member's partitions are free at once, since only a member ever owns one.
+  claim if @scenario.has_fixed_timeout() { @coordinator.has_only_members_as_owners() }
   // The agenda is never out of date.
   claim @agenda.times.size == @consumers.size
   claim every id, slot in @consumers { @agenda.times[id] == slot?.next_tick() }
@@ -86,6 +99,9 @@ pub type Simulation {
   claim every reply in @network.history.replies { protocol.is_in_order(reply.grants) }
   claim agreement.is_past(@network.history, @coordinator, @now, @start_count)
   claim @coordinator.withdraws_from_dropped()
+  claim if @scenario.has_fixed_timeout() {
+    @coordinator.timing == @scenario.timing and @coordinator.has_no_long_lease(@now)
+  }
   claim agreement.remembers(@coordinator, @network.history.replies)
   claim agreement.repeats_standing_grants(@coordinator, @network.history.replies)
   claim agreement.revives_no_grant(@network.history.replies)
@@ -180,6 +196,7 @@ fn Simulation.next_due(self) -> Time {
 }
 
 fn Simulation.perform(edit self, action: Action, edit events: List<Event>) {
+  proved require if @scenario.has_fixed_timeout() { action is not :timeout(_) }
   claim @coordinator.timing.timeout
     == if action is :timeout(timeout) { timeout } else { old @coordinator.timing.timeout }
   claim never uses Network.send
@@ -230,12 +247,15 @@ fn Simulation.tick_consumer(edit self, id: ConsumerId, edit events: List<Event>)
   edit consumer = @consumers[id] else return
   if consumer.next_tick() > @now { return }
   spec earlier_count = events.size
+  spec before = consumer
   due = consumer.tick(@now, @feeds, edit events)
   @agenda.set(id, consumer.next_tick())
   @ticked = proof_only(@ticked + events[earlier_count..])
 
   // These make the proof quicker.
   prove coverage.covers_holdings(@ticked, consumer)
+  prove every partition, holding in before.holdings { consumer.holds(partition, holding.epoch) }
+  prove agreement.follows_saved(consumer, @coordinator, @network.history.replies)
   prove agreement.holds_only_grants(consumer, @network.history.replies)
   if due is some(heartbeat) { @network.post(:heartbeat(heartbeat)) }
 }
