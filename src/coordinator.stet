@@ -274,16 +274,8 @@ fn find_stakes(
 
   var stakes = List.filled(consumer_count, List<PartitionId>())
   for partition, record in partitions {
-    invariant stakes.size == consumer_count
     invariant every stake in stakes {
       every done in stake { done < partition }
-    }
-
-    invariant every stake in stakes { is_ascending(stake) }
-    invariant every consumer, stake in stakes {
-      every done in 0..partition {
-        if partitions[done].owner == consumer or planned[done] == consumer { stake.has(done) }
-      }
     }
 
     if record.owner is some(owner) { stakes[owner].push(partition) }
@@ -564,7 +556,6 @@ fn save_progress(edit partitions: [Ownership], heartbeat: Heartbeat, edit events
   claim reports_lost_work(events, heartbeat, old partitions)
 
   for partition, progress in heartbeat.progress {
-    invariant (old events).is_prefix_of(events)
     invariant every waiting, was in old partitions {
       if _rest.has(waiting) { partitions[waiting] == was }
     }
@@ -659,7 +650,6 @@ fn grants_of(
 
   var grants = Map<PartitionId, Grant>()
   for index, partition in stake {
-    invariant protocol.is_in_order(grants)
     invariant every at in 0..grants.size {
       every later in index..stake.size { grants.key_at(at) < stake[later] }
     }

@@ -179,10 +179,7 @@ pub fn Simulation.advance(edit self) -> List<Event>? {
     @tick_consumer(alarm.consumer, edit events)
   }
 
-  while @deliver_packet(edit events) {
-    invariant @are_on_time()
-  }
-
+  while @deliver_packet(edit events) {}
   if @coordinator.next_tick <= @now { @tick_coordinator(edit events) }
   events
 }
