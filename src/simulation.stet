@@ -169,6 +169,7 @@ pub fn Simulation.advance(edit self) -> List<Event>? {
   @now = next
 
   var events = List<Event>()
+  events.reserve(8)  // A small group would spend much of its time growing this.
   while @scenario.script.get(@steps_done) is some(step) and step.time <= @now {
     @steps_done += 1
     @perform(step.action, edit events)
