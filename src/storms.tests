@@ -163,7 +163,7 @@ type Watch {
   read_up_to: Int = 0,
 }
 
-// Rules 4 and 9: the saved position only moves up, and only over what the present owner has read.
+// Rule 4: the saved position only moves up, and only over what the present owner has read.
 fn Watch.see_saved(edit self, position: Int) {
   if position == @saved { return }
   expect @owner is not none and @reached is some(reached) and @saved < position <= reached
@@ -185,7 +185,7 @@ fn Watch.see(edit self, event: PartitionEvent, roster: Roster) {
     :started => {
       expect @owner == event.consumer and not @is_being_read  // Rule 5
       expect not @is_given_up  // Rule 5, since word of it may reach the coordinator at any time.
-      expect event.position == (@reached else @saved)  // Rules 3 and 9
+      expect event.position == (@reached else @saved)  // Rule 3
       @is_being_read = true
       @reached = event.position
     }
@@ -325,7 +325,7 @@ fn Graveyard.expect_no_ghost(self, coordinator: Coordinator) {
   }
 }
 
-// Rule 14. This goes by the script's timeouts, and by when each consumer's newest stamp changed.
+// Rule 13. This goes by the script's timeouts, and by when each consumer's newest stamp changed.
 type Silences { heard: Map<ConsumerId, (Stamp, Duration)> = Map() }
 
 fn Silences.see(edit self, simulation: Simulation, scenario: Scenario, events: [Event]) {
@@ -404,7 +404,7 @@ fn check_run(scenario: Scenario, edit reach: Reach) {
       watches[partition].see_saved(record.saved)
       if record.owner is none { watches[partition].owner = none }
       if record.owner is some(owner) and simulation.coordinator.last_heard[owner] is none {
-        expect has_timeout_step  // Rule 15
+        expect has_timeout_step  // Rule 14
         if watches[partition].is_being_read { reach.has_read_while_dropped = true }
       }
     }
@@ -450,7 +450,7 @@ test "every rule holds through a storm with traffic and speeds" (seed: u32) {
   check_run(with_load(random_scenario(seed, :small)), edit reach)
 }
 
-// Rules 10 and 11.
+// Rules 9 and 10.
 test "a storm's reads and backlogs are those of the plain model" (seed: u32) {
   scenario = with_load(random_scenario(seed, :small))
   load_model.expect_same_as_model(scenario, names_for(scenario.roster))
@@ -511,7 +511,7 @@ fn rebalancing_of(scenario: Scenario) -> (List<(Duration, Event)>, network.Traff
   (seen, simulation.network.traffic)
 }
 
-// Rule 12.
+// Rule 11.
 test "traffic and speeds change no assignment, pause or packet count" (seed: u32) {
   scenario = random_scenario(seed, :small)
   expect rebalancing_of(with_load(scenario)) == rebalancing_of(scenario)
@@ -531,7 +531,7 @@ fn with_rejoins(scenario: Scenario) -> Scenario {
   Scenario { ..scenario, script }
 }
 
-// Rule 17.
+// Rule 16.
 test "a step that changes the network does the same wherever it is in its millisecond" (seed: u32) {
   scenario = with_rejoins(random_scenario(seed, :small))
   script = scenario.script.sorted_by(
