@@ -1,12 +1,11 @@
 // The storms allow a pause or a reread at any time, since a bad network can cause one. These check
 // that on a network which loses nothing, only the script does.
 import random
-import ./events { Event }
 import ./network { Conditions, Delay }
 import ./protocol { Timing }
 import ./roster { Roster }
+import ./runs
 import ./scenario { Scenario, Step, Verb }
-import ./simulation { Simulation }
 
 const consumer_count = 3
 
@@ -39,18 +38,12 @@ fn random_scenario(edit rng: random.Rng, delay: Delay, stops: [Verb]) -> Scenari
 
 fn random_delay(edit rng: random.Rng) -> Duration { [0ms, 10ms, 300ms][rng.below(3)] }
 
-fn events_of(scenario: Scenario) -> List<Event> {
-  var simulation = Simulation(scenario), all = List<Event>()
-  while simulation.advance() is some(events) { all.extend(events) }
-  all
-}
-
 test "if nobody crashes and packets keep their order, each message is read once" (seed: u32) {
   var rng = random.new(seed)
   delay = random_delay(edit rng)
   scenario = random_scenario(edit rng, Delay { least: delay, most: delay }, [:leave])
   var next = List.filled(scenario.roster.topic_of.size, 0)
-  for event in events_of(scenario) {
+  for (_, event) in runs.record(scenario).events {
     if event is :partition(change) and change.kind is :consumed {
       expect change.position == next[change.partition]
       next[change.partition] += 1
@@ -65,7 +58,7 @@ test "if the timeout outlasts a round trip, no lease ends and only the crashed a
   delay = Delay { least: 0s, most: random_delay(edit rng) }
   scenario = random_scenario(edit rng, delay, [:leave, :leave, :crash])
   var undropped_crashes = List.filled(consumer_count, 0)
-  for event in events_of(scenario) {
+  for (_, event) in runs.record(scenario).events {
     match event {
       :scripted(:consumer(:crash, id)) => undropped_crashes[id] += 1
       :membership(id, :expired) => {

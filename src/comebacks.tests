@@ -1,11 +1,5 @@
 // Reports of consumers that are heard from again, after a cut, a leave or a crash.
-import ./parser
-import ./report
-
-fn report_of(input: Str) -> Text {
-  (scenario, names) = parser.parse(input)
-  report.run(scenario, names)
-}
+import ./runs { report_of }
 
 test "a release that was saved isn't reported as refused once the next owner has moved on" {
   input = """

@@ -1,11 +1,5 @@
 // Whole reports of scenarios with traffic or speeds.
-import ./parser
-import ./report
-
-fn report_of(input: Str) -> Text {
-  (scenario, names) = parser.parse(input)
-  report.run(scenario, names)
-}
+import ./runs { report_of }
 
 test "a group catches up on what was written before its first assignment" {
   input = """

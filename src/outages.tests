@@ -1,11 +1,5 @@
 // Who gets a partition after a time when no member could read it, and whether that's a move.
-import ./parser
-import ./report
-
-fn report_of(input: Str) -> Text {
-  (scenario, names) = parser.parse(input)
-  report.run(scenario, names)
-}
+import ./runs { report_of }
 
 // Returns the timeline from its last assignment on, and then the line that totals the moves.
 fn comeback(input: Str) -> Text {

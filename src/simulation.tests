@@ -1,6 +1,7 @@
 import ./events { Kind, PartitionEvent }
 import ./network { Conditions, Delay }
 import ./roster { Roster }
+import ./runs
 import ./scenario { Step, Verb }
 
 const ann = 0
@@ -13,7 +14,7 @@ fn at(time: Time, verb: Verb, consumer: ConsumerId) -> Step {
 // Runs two consumers of two partitions for 20s, with every packet taking 10ms. Returns when each
 // consumer started and stopped, and at which position.
 fn handovers(script: List<Step>) -> List<(Time, PartitionEvent)> {
-  var simulation = Simulation(Scenario {
+  recording = runs.record(Scenario {
     roster: Roster { topic_count: 1, topic_of: [0, 0], subscriptions: [[0], [0]] },
     conditions: Conditions { delay: Delay { least: 10ms, most: 10ms } },
     script,
@@ -21,11 +22,9 @@ fn handovers(script: List<Step>) -> List<(Time, PartitionEvent)> {
   })
 
   var found = List<(Time, PartitionEvent)>()
-  while simulation.advance() is some(events) {
-    for event in events {
-      if event is :partition(change) and change.kind is :started | :stopped(_) | :refused {
-        found.push((simulation.now, change))
-      }
+  for (time, event) in recording.events {
+    if event is :partition(change) and change.kind is :started | :stopped(_) | :refused {
+      found.push((time, change))
     }
   }
 

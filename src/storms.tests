@@ -9,6 +9,7 @@ import ./network { Conditions, Delay }
 import ./protocol { Stamp, Timing }
 import ./report
 import ./roster { Roster }
+import ./runs { Recording }
 import ./scenario { Action, Names, Scenario, Step, Verb }
 import ./simulation { Simulation }
 
@@ -479,12 +480,10 @@ test "reads and backlogs are those of the plain model while the timeout changes"
 
 test "a reply that cuts a lease short comes after that millisecond's reads" {
   scenario = with_timeouts(with_load(random_scenario(375_000, :small)))
-  var simulation = Simulation(scenario), kinds = List<Kind>()
-  while simulation.advance() is some(events) {
-    for event in events {
-      if simulation.now == 19_114ms and event is :partition(change) and change.consumer == 2 {
-        kinds.push_unique(change.kind)
-      }
+  var kinds = List<Kind>()
+  for (time, event) in runs.record(scenario).events {
+    if time == 19_114ms and event is :partition(change) and change.consumer == 2 {
+      kinds.push_unique(change.kind)
     }
   }
 
@@ -494,21 +493,20 @@ test "a reply that cuts a lease short comes after that millisecond's reads" {
 
 // Returns all that happens in a run and when, apart from reads and positions, and its packet
 // counts. A refusal is left out too, since whether it's reported depends on its position.
-fn rebalancing_of(scenario: Scenario) -> (List<(Duration, Event)>, network.Traffic) {
-  var simulation = Simulation(scenario), seen = List<(Duration, Event)>()
-  while simulation.advance() is some(events) {
-    for event in events {
-      match event {
-        :scripted(_) => {}
-        :partition(change) => if change.kind is not :consumed | :refused {
-          seen.push((simulation.now, :partition(PartitionEvent { ..change, position: 0 })))
-        }
-        :membership(_, _) | :assigned(_) => seen.push((simulation.now, event))
+fn rebalancing_of(scenario: Scenario) -> Recording {
+  recording = runs.record(scenario)
+  var kept = List<(Duration, Event)>()
+  for (time, event) in recording.events {
+    match event {
+      :scripted(_) => {}
+      :partition(change) => if change.kind is not :consumed | :refused {
+        kept.push((time, :partition(PartitionEvent { ..change, position: 0 })))
       }
+      :membership(_, _) | :assigned(_) => kept.push((time, event))
     }
   }
 
-  (seen, simulation.network.traffic)
+  Recording { ..recording, events: kept }
 }
 
 // Rule 11.

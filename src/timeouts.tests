@@ -1,11 +1,5 @@
 // Reports of scenarios that change the timeout.
-import ./parser
-import ./report
-
-fn report_of(input: Str) -> Text {
-  (scenario, names) = parser.parse(input)
-  report.run(scenario, names)
-}
+import ./runs { report_of }
 
 test "a raised timeout lets a member restart with no moves" {
   input = """

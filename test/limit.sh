@@ -1,6 +1,7 @@
 #!/bin/sh
 # Runs the most partitions that a scenario may have through an outage, and then tries one more.
 set -eu
+. "$(dirname "$0")/helpers.sh"
 
 cat > scenario <<'END'
 topic orders 60000
@@ -17,7 +18,7 @@ END
 timeout 60 "$PROGRAM" scenario > out
 
 # Only ann's first join moves anything, and at the end every partition is being read by its owner.
-grep -qF '4 assignments, 50,000 moves' out || { tail -n 4 out; exit 1; }
+expect_text out '4 assignments, 50,000 moves'
 read_count=$(sed -n '/^At the end/,/^$/p' out | awk '$1 ~ /\// && $2 == $3 && $2 != "(nobody)"' | wc -l)
 [ "$read_count" -eq 100000 ] || { echo "only $read_count partitions are being read"; exit 1; }
 

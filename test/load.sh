@@ -1,10 +1,7 @@
 #!/bin/sh
 # Runs the most partitions that a scenario may have, at the highest rates.
 set -eu
-
-expect_text() {
-  grep -qF -- "$1" out || { echo "expected '$1', but got: $(tail -n 5 out)"; exit 1; }
-}
+. "$(dirname "$0")/helpers.sh"
 
 # Ann has a turn every millisecond from 0.521s, and none of them is lost.
 cat > scenario <<'END'
@@ -17,8 +14,8 @@ at 0s join ann
 end 20s
 END
 timeout 60 "$PROGRAM" scenario > out
-expect_text '19,479 messages read, 0 rereads'
-expect_text '200,000,000,000 messages written, 199,999,980,521 unread, longest wait 20.000s'
+expect_text out '19,479 messages read, 0 rereads'
+expect_text out '200,000,000,000 messages written, 199,999,980,521 unread, longest wait 20.000s'
 
 # Nobody reads for a day, while the rate is set 10,000 times.
 {
@@ -27,4 +24,4 @@ expect_text '200,000,000,000 messages written, 199,999,980,521 unread, longest w
   echo "end 24h"
 } > scenario
 timeout 20 "$PROGRAM" scenario > out
-expect_text '864,000,000,000,000 messages written, 864,000,000,000,000 unread'
+expect_text out '864,000,000,000,000 messages written, 864,000,000,000,000 unread'

@@ -2,6 +2,7 @@
 # A settled group's time has to follow its reads, its packets and the positions in them. So each
 # large group is compared with a small one that has about as many of those.
 set -eu
+. "$(dirname "$0")/helpers.sh"
 
 # Prints a scenario of $1 consumers and $2 partitions, which lasts $3 seconds. They join $4
 # milliseconds apart.
@@ -15,7 +16,7 @@ group() {
 # Runs a scenario, and prints its processor time, which other work on the machine hardly changes.
 seconds_for() {
   (timeout 100 "$PROGRAM" "$1" > "$1.out" && times > used) || { echo "$1 didn't finish" >&2; exit 1; }
-  grep -qF '1 assignment, 0 moves, 0 pauses' "$1.out" || { tail -n 4 "$1.out" >&2; exit 1; }
+  expect_text "$1.out" '1 assignment, 0 moves, 0 pauses' >&2
   awk -F '[ms ]+' 'NR == 2 { print ($1 + $3) * 60 + $2 + $4 }' used
 }
 
@@ -44,5 +45,5 @@ expect_alike "acting together"
 group 10 100000 60 0 > small
 group 1000 100000 60 0 > large
 expect_alike "the most partitions"
-grep -qF '59,400,000 messages read, 0 rereads' small.out
-grep -qF '59,400,000 messages read, 0 rereads' large.out
+expect_text small.out '59,400,000 messages read, 0 rereads'
+expect_text large.out '59,400,000 messages read, 0 rereads'

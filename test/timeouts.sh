@@ -1,10 +1,7 @@
 #!/bin/sh
 # Changes the timeout 10,000 times, with the most partitions that a scenario may have.
 set -eu
-
-expect_text() {
-  grep -qF -- "$1" out || { echo "expected '$1', but got: $(tail -n 5 out)"; exit 1; }
-}
+. "$(dirname "$0")/helpers.sh"
 
 # Bob's lease lasts until 13.5s. From 2s to 12s, the timeout falls from 11s to 1s.
 {
@@ -19,6 +16,6 @@ expect_text() {
   echo "end 15s"
 } > scenario
 timeout 60 "$PROGRAM" scenario > out
-expect_text ' 7.500s  coordinator drops bob'
-expect_text '13.500s  bob runs out of lease and stops: orders/50000 '
-expect_text '13.510s  coordinator grants to ann: orders/50000 '
+expect_text out ' 7.500s  coordinator drops bob'
+expect_text out '13.500s  bob runs out of lease and stops: orders/50000 '
+expect_text out '13.510s  coordinator grants to ann: orders/50000 '
