@@ -2,7 +2,7 @@
 import ./runs { report_of }
 
 // Returns the timeline from its last assignment on, and then the line that totals the moves.
-fn comeback(input: Str) -> Text {
+fn last_rebalance(input: Str) -> Text {
   output = report_of(input)
   lines = output.lines()
   start = lines.find_last_where(line => line.contains("ASSIGNMENT")) else panic("there's a plan")
@@ -110,7 +110,7 @@ test "an assignment that led to no grant doesn't change the last owner" {
     end 12s
     """
 
-  expect comeback(input) == """
+  expect last_rebalance(input) == """
        11.000s  ASSIGNMENT 5, with 0 moves
                   ann  +orders/2 +orders/3
                   bob  +orders/0 +orders/1
@@ -137,7 +137,7 @@ test "an owner that can't have all its partitions back gets the lowest-numbered"
     end 5s
     """
 
-  expect comeback(input) == """
+  expect last_rebalance(input) == """
         4.500s  ASSIGNMENT 4, with 1 move
                   ann  +orders/1
                   bob  +orders/2
@@ -166,7 +166,7 @@ test "a partition moves even if its last owner is gone, unless it has never had 
     end 4s
     """
 
-  expect comeback(input) == """
+  expect last_rebalance(input) == """
         3.500s  ASSIGNMENT 3, with 2 moves
                   bob  +orders/0 +orders/1 +audit/0
         3.510s  coordinator grants to bob: orders/0 at #14, orders/1 at #14, audit/0 at #0
@@ -189,7 +189,7 @@ test "an even load comes before giving partitions back" {
     end 4s
     """
 
-  expect comeback(input) == """
+  expect last_rebalance(input) == """
         3.500s  ASSIGNMENT 3, with 2 moves
                   ann  +orders/0 +orders/1
                   bob  +audit/0 +audit/1
@@ -217,7 +217,7 @@ test "a topic's readers get their partitions back while the rest of the group ca
     end 5s
     """
 
-  expect comeback(input) == """
+  expect last_rebalance(input) == """
         4.500s  ASSIGNMENT 4, with 0 moves
                   ann  +orders/1
                   bob  +orders/0
