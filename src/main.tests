@@ -88,6 +88,67 @@ test "a seed repeats a run, and another changes it" with scenarios {
   })
 }
 
+test "--seed replaces the scenario's seed, and a spare member waits idle" with scenarios {
+  spare = """
+    # One partition, so bob waits.
+    topic o 1
+    consumer ann o
+    consumer bob o
+    network duplicates 100% delay 0ms
+    heartbeat 200ms
+    timeout 1s
+    pace 50ms
+    seed 3
+    at 0s join ann bob
+    at 1.1s crash ann
+    end 3s
+    """
+
+  expected = """
+    Seed 9. The network starts with loss 0%, duplicates 100%, delay 0ms..0ms.
+
+    Timeline
+        0.000s  * ann joins
+        0.000s  * bob joins
+        0.000s  coordinator admits ann
+        0.000s  coordinator admits bob
+        0.200s  ASSIGNMENT 1, with 0 moves
+                  ann  +o/0
+                  bob  (idle)
+        0.400s  coordinator grants to ann: o/0 at #0
+        0.400s  ann starts reading: o/0 at #0
+        1.100s  * ann crashes
+        1.100s  ann stops reading: o/0 at #13
+        2.000s  coordinator drops ann, who has gone silent
+        2.000s  ASSIGNMENT 2, with 1 move
+                  bob  +o/0
+        2.200s  coordinator grants to bob: o/0 at #12
+        2.200s  bob starts reading: o/0 at #12
+
+    Pauses
+      partition    from     for  because      next reader
+      o/0        1.100s  1.100s  ann crashed  bob
+
+    Reread messages
+      partition    from  by   messages
+      o/0        2.250s  bob  #12
+
+    At the end, 3.000s
+      partition  owner  reader  saved  first unread
+      o/0        bob    bob       #24           #27
+
+    Totals
+      2 assignments, 1 move, 1 pause
+      27 messages read, 1 reread
+      42 packets sent, 0 lost, 42 duplicated
+
+    """
+
+  scenarios.run(main, autostart: false, files: [("spare.txt", spare)], () => {
+    expect run_command("spare.txt --seed 9") == CommandResult { stdout: expected }
+  })
+}
+
 test "on a network that loses everything, nothing is read" with scenarios {
   with_tool(() => {
     output = run_command("", input: crash.replace("delay 10ms", "loss 100%")).stdout
@@ -182,6 +243,23 @@ test "an unknown partition or a bad rate is a mistake on its line" with scenario
       exit_code: 1,
       stderr: "rebalance: line 5: '0/s' isn't a whole rate from 1/s to 1000/s\n",
     }
+  })
+}
+
+test "a timeout step that's too short is reported after a later line's mistake" with scenarios {
+  input = """
+    topic o 2
+    consumer ann o
+    consumer bob o
+    at 0s join ann
+    at 1s timeout 500ms
+    at 2s join ann
+    end 5s
+    """
+
+  with_tool(() => {
+    expect run_command("", input: input)
+      == CommandResult { exit_code: 1, stderr: "rebalance: line 6: ann is already running\n" }
   })
 }
 

@@ -1,4 +1,4 @@
-// Reports of scenarios that change the timeout.
+// Reports of scenarios that change the timeout, or have one that's too short for the network.
 import ./runs { report_of }
 
 test "a raised timeout lets a member restart with no moves" {
@@ -401,6 +401,189 @@ test "a crash just after the timeout is lowered is dropped on time, and waits fo
       2 assignments, 1 move, 1 pause
       313 messages read, 3 rereads
       126 packets sent, 0 lost, 0 duplicated
+
+    """
+}
+
+test "a member that's dropped under a longer lease can still release, and gets its partition back" {
+  input = """
+    topic o 2
+    consumer ann o
+    consumer bob o
+    network delay 10ms
+    timeout 10s
+    at 0s join ann bob
+    at 2s cut bob
+    at 3s timeout 1s
+    at 5s heal bob
+    end 8s
+    """
+
+  expect report_of(input) == """
+    Seed 1. The network starts with loss 0%, duplicates 0%, delay 10ms..10ms.
+
+    Timeline
+        0.000s  * ann joins
+        0.000s  * bob joins
+        0.010s  coordinator admits ann
+        0.010s  coordinator admits bob
+        0.500s  ASSIGNMENT 1, with 0 moves
+                  ann  +o/0
+                  bob  +o/1
+        0.510s  coordinator grants to ann: o/0 at #0
+        0.510s  coordinator grants to bob: o/1 at #0
+        0.520s  ann starts reading: o/0 at #0
+        0.520s  bob starts reading: o/1 at #0
+        2.000s  * bob is cut off
+        3.000s  * the timeout is now 1.000s
+        3.000s  coordinator drops bob, who has gone silent
+        3.000s  ASSIGNMENT 2, with 1 move
+                  ann  o/0 +o/1
+        3.000s  coordinator withdraws from bob: o/1
+        5.000s  * bob is reconnected
+        5.020s  bob releases: o/1 at #45
+        5.030s  coordinator admits bob
+        5.500s  ASSIGNMENT 3, with 1 move
+                  ann  o/0
+                  bob  +o/1
+        5.530s  coordinator grants to bob: o/1 at #45
+        5.540s  bob starts reading: o/1 at #45
+
+    Pauses
+      partition    from     for  because          next reader
+      o/1        5.020s  0.520s  bob released it  bob
+
+    Reread messages
+      none
+
+    At the end, 8.000s
+      partition  owner  reader  saved  first unread
+      o/0        ann    ann       #70           #74
+      o/1        bob    bob       #65           #69
+
+    Totals
+      3 assignments, 2 moves, 1 pause
+      143 messages read, 0 rereads
+      60 packets sent, 6 lost, 0 duplicated
+
+    """
+}
+
+test "a timeout of just a heartbeat and a round trip can cost every read, in pauses of 0.000s" {
+  input = """
+    topic o 2
+    consumer ann o
+    consumer bob o
+    network delay 250ms
+    timeout 1s
+    pace 500ms
+    at 0s join ann bob
+    end 2.6s
+    """
+
+  expect report_of(input) == """
+    Seed 1. The network starts with loss 0%, duplicates 0%, delay 250ms..250ms.
+
+    Timeline
+        0.000s  * ann joins
+        0.000s  * bob joins
+        0.250s  coordinator admits ann
+        0.250s  coordinator admits bob
+        0.500s  ASSIGNMENT 1, with 0 moves
+                  ann  +o/0
+                  bob  +o/1
+        0.750s  coordinator grants to ann: o/0 at #0
+        0.750s  coordinator grants to bob: o/1 at #0
+        1.000s  ann starts reading: o/0 at #0
+        1.000s  bob starts reading: o/1 at #0
+        1.500s  ann runs out of lease and stops: o/0 at #0
+        1.500s  bob runs out of lease and stops: o/1 at #0
+        1.500s  ann starts reading: o/0 at #0
+        1.500s  bob starts reading: o/1 at #0
+        2.000s  ann runs out of lease and stops: o/0 at #0
+        2.000s  bob runs out of lease and stops: o/1 at #0
+        2.000s  ann starts reading: o/0 at #0
+        2.000s  bob starts reading: o/1 at #0
+        2.500s  ann runs out of lease and stops: o/0 at #0
+        2.500s  bob runs out of lease and stops: o/1 at #0
+        2.500s  ann starts reading: o/0 at #0
+        2.500s  bob starts reading: o/1 at #0
+
+    Pauses
+      partition    from     for  because               next reader
+      o/0        1.500s  0.000s  ann ran out of lease  ann
+      o/1        1.500s  0.000s  bob ran out of lease  bob
+      o/0        2.000s  0.000s  ann ran out of lease  ann
+      o/1        2.000s  0.000s  bob ran out of lease  bob
+      o/0        2.500s  0.000s  ann ran out of lease  ann
+      o/1        2.500s  0.000s  bob ran out of lease  bob
+
+    Reread messages
+      none
+
+    At the end, 2.600s
+      partition  owner  reader  saved  first unread
+      o/0        ann    ann        #0            #0
+      o/1        bob    bob        #0            #0
+
+    Totals
+      1 assignment, 0 moves, 6 pauses
+      0 messages read, 0 rereads
+      22 packets sent, 0 lost, 0 duplicated
+
+    """
+}
+
+test "a timeout that's shorter than the round trip stops all reading, and drops nobody" {
+  input = """
+    topic o 2
+    consumer ann o
+    consumer bob o
+    network delay 10ms
+    timeout 10s
+    at 0s join ann bob
+    at 2s network delay 600ms
+    at 3s timeout 1s
+    end 8s
+    """
+
+  expect report_of(input) == """
+    Seed 1. The network starts with loss 0%, duplicates 0%, delay 10ms..10ms.
+
+    Timeline
+        0.000s  * ann joins
+        0.000s  * bob joins
+        0.010s  coordinator admits ann
+        0.010s  coordinator admits bob
+        0.500s  ASSIGNMENT 1, with 0 moves
+                  ann  +o/0
+                  bob  +o/1
+        0.510s  coordinator grants to ann: o/0 at #0
+        0.510s  coordinator grants to bob: o/1 at #0
+        0.520s  ann starts reading: o/0 at #0
+        0.520s  bob starts reading: o/1 at #0
+        2.000s  * the network now has loss 0%, duplicates 0%, delay 600ms..600ms
+        3.000s  * the timeout is now 1.000s
+        3.700s  ann runs out of lease and stops: o/0 at #32
+        3.700s  bob runs out of lease and stops: o/1 at #32
+
+    Pauses
+      partition    from         for  because               next reader
+      o/0        3.700s  to the end  ann ran out of lease  (nobody)
+      o/1        3.700s  to the end  bob ran out of lease  (nobody)
+
+    Reread messages
+      none
+
+    At the end, 8.000s
+      partition  owner  reader    saved  first unread
+      o/0        ann    (nobody)    #32           #32
+      o/1        bob    (nobody)    #32           #32
+
+    Totals
+      1 assignment, 0 moves, 2 pauses
+      64 messages read, 0 rereads
+      62 packets sent, 0 lost, 0 duplicated
 
     """
 }
