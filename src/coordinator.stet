@@ -5,8 +5,10 @@ import ./events { Assignment, Event, Membership, PartitionEvent }
 import ./ids { ConsumerId, PartitionId }
 import ./leases { Lease, Leases }
 import ./ownership { Ownership }
-import ./protocol { Epoch, Grant, Heartbeat, Interval, Progress, Reply, Stamp, Time, Timing }
+import ./protocol { Epoch, Heartbeat, Interval, Reply, Stamp, Time, Timing }
 import ./roster { Roster }
+import ./saves
+import ./stakes
 
 pub type Coordinator {
   pub readonly roster: Roster,
@@ -22,14 +24,14 @@ pub type Coordinator {
   pub readonly leases: List<Leases>,
   // By consumer, what its newest stamp was when it was last dropped.
   pub readonly dropped_after: List<Stamp?>,
-  // By consumer, the partitions that the plan gives it, or that it owned when the plan was made. It
-  // can have no others until the next plan, so its heartbeats only have to look at these.
-  stakes: List<List<PartitionId>>,
+  stakes: List<List<PartitionId>>,  // by consumer
 }
   claim @partitions.size == @roster.topic_of.size and @plan.owners.size == @partitions.size
   claim @newest_stamps.size == @last_heard.size and @dropped_after.size == @last_heard.size
   claim @leases.size == @last_heard.size and @stakes.size == @last_heard.size
-  claim every consumer, stake in @stakes { is_stake(stake, @partitions, @plan.owners, consumer) }
+  claim every consumer, stake in @stakes {
+    stakes.is_stake(stake, @partitions, @plan.owners, consumer)
+  }
   claim every method { @roster == old @roster }
   claim every method except [set_timeout] { @timing == old @timing }
   // Only a heartbeat can change a saved position, and only a tick can change the plan.
@@ -204,7 +206,7 @@ pub fn Coordinator.tick(edit self, now: Time, edit events: List<Event>) {
     // A member that's dropped may still be reading, under a lease from a longer timeout.
     if @last_heard[consumer] is none and @leases[consumer].have_run_out(now) {
       @leases[consumer] = Leases()
-      revoke_all(edit @partitions, consumer, @stakes[consumer])
+      stakes.revoke_all(edit @partitions, consumer, @stakes[consumer])
     }
   }
 
@@ -239,50 +241,8 @@ fn Coordinator.replan(edit self, members: [ConsumerId], edit events: List<Event>
     }
   }
 
-  @stakes = find_stakes(@partitions, plan.owners, @stakes.size)
+  @stakes = stakes.find_all(@partitions, plan.owners, @stakes.size)
   @plan = plan
-}
-
-// The stake is in order, and has every partition that the consumer owns or is planned to.
-spec fn is_stake(
-  stake: [PartitionId],
-  partitions: [Ownership],
-  planned: [ConsumerId?],
-  consumer: ConsumerId,
-) -> Bool {
-  planned.size == partitions.size
-    and is_ascending(stake)
-    and every partition, record in partitions {
-      if record.owner == consumer or planned[partition] == consumer { stake.has(partition) }
-    }
-}
-
-spec fn is_ascending(stake: [PartitionId]) -> Bool {
-  every later in 0..stake.size {
-    every earlier in 0..later { stake[earlier] < stake[later] }
-  }
-}
-
-fn find_stakes(
-  partitions: [Ownership],
-  planned: [ConsumerId?],
-  consumer_count: Size,
-) -> List<List<PartitionId>> {
-  require planned.size == partitions.size
-  claim result.size == consumer_count
-  claim every consumer, stake in result { is_stake(stake, partitions, planned, consumer) }
-
-  var stakes = List.filled(consumer_count, List<PartitionId>())
-  for partition, record in partitions {
-    invariant every stake in stakes {
-      every done in stake { done < partition }
-    }
-
-    if record.owner is some(owner) { stakes[owner].push(partition) }
-    if planned[partition] is some(next) and next != record.owner { stakes[next].push(partition) }
-  }
-
-  stakes
 }
 
 // Returns none for a heartbeat that's a duplicate, or was overtaken by a later one.
@@ -344,10 +304,10 @@ pub fn Coordinator.receive(
   // A save is reported as refused just if work is lost by that.
   claim (old events).is_prefix_of(events)
   claim every index in (old events).size..events.size {
-    is_no_false_refusal(events[index], heartbeat, old @partitions)
+    saves.is_no_false_refusal(events[index], heartbeat, old @partitions)
   }
 
-  claim if result is not none { reports_lost_work(events, heartbeat, old @partitions) }
+  claim if result is not none { saves.reports_lost_work(events, heartbeat, old @partitions) }
 
   // A partition that's free, or that the sender gives up by releasing it, leaving or restarting, is
   // the sender's under a new epoch if it's staying and the plan says so. Otherwise it's left free.
@@ -389,7 +349,8 @@ pub fn Coordinator.receive(
   // The reply lists just what the sender owns, each with its saved position, and withdraws just
   // what the plan gives to someone else.
   claim if result is some(reply) {
-    reply.recipient == sender and lists_owned(reply.grants, @partitions, @plan.owners, sender)
+    reply.recipient == sender
+      and stakes.lists_owned(reply.grants, @partitions, @plan.owners, sender)
   }
 
   claim if result is some(reply) { protocol.is_in_order(reply.grants) }
@@ -457,12 +418,12 @@ pub fn Coordinator.receive(
 
   @last_heard[consumer] = if is_member { now } else { none }
   @leases[consumer].forget_before(heartbeat.answered)
-  save_progress(edit @partitions, heartbeat, edit events)
+  saves.save_progress(edit @partitions, heartbeat, edit events)
 
   // A restarted member keeps its place in the plan, so it gets the same partitions under new
   // epochs.
   if has_restarted or heartbeat.is_leaving {
-    revoke_all(edit @partitions, consumer, @stakes[consumer])
+    stakes.revoke_all(edit @partitions, consumer, @stakes[consumer])
   }
 
   if is_member {
@@ -471,7 +432,7 @@ pub fn Coordinator.receive(
       end: heartbeat.sent_at + @timing.timeout,
     })
 
-    grant_free(edit @partitions, @plan.owners, consumer, @stakes[consumer], edit events)
+    stakes.grant_free(edit @partitions, @plan.owners, consumer, @stakes[consumer], edit events)
   }
 
   Reply {
@@ -480,7 +441,7 @@ pub fn Coordinator.receive(
     sent_at: heartbeat.sent_at,
     timeout: @timing.timeout,
     is_farewell: heartbeat.is_leaving,
-    grants: grants_of(@partitions, @plan.owners, consumer, @stakes[consumer]),
+    grants: stakes.grants_of(@partitions, @plan.owners, consumer, @stakes[consumer]),
   }
 }
 
@@ -496,192 +457,9 @@ spec fn releases(heartbeat: Heartbeat, partition: PartitionId, epoch: Epoch) -> 
     and progress.is_released
 }
 
-// The grant is over, and the position is neither the one that stood saved when it ended, nor the
-// one that's saved now.
-spec fn is_lost_work(record: Ownership, sender: ConsumerId, progress: Progress) -> Bool {
-  (record.owner != sender or record.epoch != progress.epoch)
-    and record.endings.get(progress.epoch - 1) != progress.position
-    and record.saved != progress.position
-}
-
-spec fn is_no_false_refusal(event: Event, heartbeat: Heartbeat, partitions: [Ownership]) -> Bool {
-  if event is :partition(change) and change.kind is :refused {
-    change.consumer == heartbeat.sender
-      and heartbeat.progress.get(change.partition) is some(progress)
-      and change.position == progress.position
-      and change.partition < partitions.size
-      and is_lost_work(partitions[change.partition], heartbeat.sender, progress)
-  }
-}
-
-spec fn reports_lost_work(events: [Event], heartbeat: Heartbeat, partitions: [Ownership]) -> Bool {
-  every partition, progress in heartbeat.progress {
-    if partition < partitions.size
-        and is_lost_work(partitions[partition], heartbeat.sender, progress) {
-      events.has(:partition(PartitionEvent {
-        kind: :refused,
-        partition,
-        consumer: heartbeat.sender,
-        position: progress.position,
-      }))
-    }
-  }
-}
-
 table membership_change(was_member: Bool, is_member: Bool, has_restarted: Bool) -> Membership? {
   false | true  | _    => :admitted
   true  | false | _    => :departed
   true  | true  | true => :restarted
   _     | _     | _    => none
-}
-
-fn save_progress(edit partitions: [Ownership], heartbeat: Heartbeat, edit events: List<Event>) {
-  claim every partition, was in old partitions {
-    if heartbeat.progress.get(partition) is some(progress)
-        and was.owner == heartbeat.sender
-        and was.epoch == progress.epoch {
-      partitions[partition].saved == max(was.saved, progress.position)
-        and partitions[partition].epoch == was.epoch
-        and partitions[partition].owner == if progress.is_released { none } else { was.owner }
-    } else {
-      partitions[partition] == was
-    }
-  }
-
-  claim (old events).is_prefix_of(events)
-  claim every index in (old events).size..events.size {
-    is_no_false_refusal(events[index], heartbeat, old partitions)
-  }
-
-  claim reports_lost_work(events, heartbeat, old partitions)
-
-  for partition, progress in heartbeat.progress {
-    invariant every waiting, was in old partitions {
-      if _rest.has(waiting) { partitions[waiting] == was }
-    }
-
-    invariant every index in (old events).size..events.size {
-      is_no_false_refusal(events[index], heartbeat, old partitions)
-    }
-
-    is_saved = partitions[partition].save(heartbeat.sender, progress)
-
-    // A consumer repeats its positions until it hears back. Refusing one that has been saved loses
-    // nothing, so it isn't reported.
-    if not is_saved and not partitions[partition].has_saved(progress) {
-      events.push(:partition(PartitionEvent {
-        kind: :refused,
-        partition,
-        consumer: heartbeat.sender,
-        position: progress.position,
-      }))
-    }
-  }
-}
-
-fn revoke_all(edit partitions: [Ownership], consumer: ConsumerId, stake: [PartitionId]) {
-  proved require every partition, record in partitions {
-    if record.owner == consumer { stake.has(partition) }
-  }
-
-  claim every partition, was in old partitions {
-    if was.owner == consumer {
-      partitions[partition].owner is none
-        and partitions[partition].last_owner == was.last_owner
-        and partitions[partition].saved == was.saved
-        and partitions[partition].epoch == was.epoch
-    } else {
-      partitions[partition] == was
-    }
-  }
-
-  for partition in stake {
-    edit record = partitions[partition]
-    if record.owner == consumer { record.revoke() }
-  }
-}
-
-fn grant_free(
-  edit partitions: [Ownership],
-  planned: [ConsumerId?],
-  consumer: ConsumerId,
-  stake: [PartitionId],
-  edit events: List<Event>,
-) {
-  proved require is_stake(stake, partitions, planned, consumer)
-  claim every partition, was in old partitions {
-    if was.owner is none and planned[partition] == consumer {
-      partitions[partition].owner == consumer
-        and partitions[partition].saved == was.saved
-        and partitions[partition].epoch > was.epoch
-    } else {
-      partitions[partition] == was
-    }
-  }
-
-  claim (old events).is_prefix_of(events)
-  claim every index in (old events).size..events.size {
-    events[index] is :partition(change) and change.kind is :granted
-  }
-
-  for partition in stake {
-    edit record = partitions[partition]
-    if record.owner is none and planned[partition] == consumer {
-      record.grant(consumer)
-      events.push(:partition(PartitionEvent {
-        kind: :granted,
-        partition,
-        consumer,
-        position: record.saved,
-      }))
-    }
-  }
-}
-
-fn grants_of(
-  partitions: [Ownership],
-  planned: [ConsumerId?],
-  consumer: ConsumerId,
-  stake: [PartitionId],
-) -> Map<PartitionId, Grant> {
-  proved require is_stake(stake, partitions, planned, consumer)
-  claim lists_owned(result, partitions, planned, consumer)
-  claim protocol.is_in_order(result)
-
-  var grants = Map<PartitionId, Grant>()
-  for index, partition in stake {
-    invariant every at in 0..grants.size {
-      every later in index..stake.size { grants.key_at(at) < stake[later] }
-    }
-
-    record = partitions[partition]
-    if record.owner == consumer {
-      grants[partition] = Grant {
-        epoch: record.epoch,
-        saved: record.saved,
-        is_withdrawn: planned[partition] != consumer,
-      }
-    }
-  }
-
-  grants
-}
-
-spec fn lists_owned(
-  grants: Map<PartitionId, Grant>,
-  partitions: [Ownership],
-  planned: [ConsumerId?],
-  consumer: ConsumerId,
-) -> Bool {
-  (every partition, record in partitions {
-    if record.owner == consumer { grants.has(partition) }
-  })
-    and every partition, grant in grants {
-      partition < partitions.size
-        and partition < planned.size
-        and partitions[partition].owner == consumer
-        and grant.epoch == partitions[partition].epoch
-        and grant.saved == partitions[partition].saved
-        and grant.is_withdrawn == (planned[partition] != consumer)
-    }
 }

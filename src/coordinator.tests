@@ -1,4 +1,4 @@
-import ./protocol { Progress }
+import ./protocol { Grant, Progress }
 
 const ann = 0
 const bob = 1
