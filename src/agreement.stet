@@ -33,8 +33,8 @@ spec fn follows(later: Reply, earlier: Reply) -> Bool {
 // The coordinator remembers the stamp and the epochs of each reply.
 pub spec fn remembers(coordinator: Coordinator, replies: [Reply]) -> Bool {
   every reply in replies {
-    reply.recipient < coordinator.newest_stamps.size
-      and coordinator.newest_stamps[reply.recipient] is some(newest)
+    reply.recipient < coordinator.peers.size
+      and coordinator.peers[reply.recipient].newest_stamp is some(newest)
       and reply.stamp <= newest
       and every partition, grant in reply.grants { has_begun(coordinator, partition, grant.epoch) }
   }
@@ -78,8 +78,8 @@ pub spec fn is_past(
   start_count: Size,
 ) -> Bool {
   (every reply in history.replies { reply.sent_at <= now })
-    and (every newest in coordinator.newest_stamps {
-      if newest is some(stamp) { stamp.incarnation <= start_count }
+    and (every peer in coordinator.peers {
+      if peer.newest_stamp is some(stamp) { stamp.incarnation <= start_count }
     })
     and every heartbeat in history.heartbeats {
       heartbeat.sent_at <= now
@@ -104,8 +104,9 @@ pub spec fn would_heed(consumer: Consumer, reply: Reply) -> Bool {
 
 // The consumer's partitions are kept until this time, unless it has had a later reply than `stamp`.
 spec fn keeps_until(coordinator: Coordinator, id: ConsumerId, stamp: Stamp, time: Time) -> Bool {
-  id < coordinator.leases.size
-    and any lease in coordinator.leases[id].offered { stamp <= lease.stamp and time <= lease.end }
+  id < coordinator.peers.size and any lease in coordinator.peers[id].leases.offered {
+    stamp <= lease.stamp and time <= lease.end
+  }
 }
 
 // No process of this consumer is newer, and it hasn't said goodbye while it's running.
@@ -114,8 +115,8 @@ pub spec fn is_newest(
   coordinator: Coordinator,
   heartbeats: [Heartbeat],
 ) -> Bool {
-  consumer.id < coordinator.newest_stamps.size
-    and (if coordinator.newest_stamps[consumer.id] is some(newest) {
+  consumer.id < coordinator.peers.size
+    and (if coordinator.peers[consumer.id].newest_stamp is some(newest) {
       newest.incarnation <= consumer.newest_sent.incarnation
     })
     and every heartbeat in heartbeats {

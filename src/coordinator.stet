@@ -1,11 +1,12 @@
 // The coordinator's rules. It keeps a plan of who should own each partition, and moves toward it
 // one partition at a time: the owner is asked to release it, and only then is it granted again.
 import ./assignor
-import ./events { Assignment, Event, Membership, PartitionEvent }
+import ./events { Assignment, Event, PartitionEvent }
 import ./ids { ConsumerId, PartitionId }
-import ./leases { Lease, Leases }
+import ./leases { Lease }
 import ./ownership { Ownership }
-import ./protocol { Epoch, Heartbeat, Interval, Reply, Stamp, Time, Timing }
+import ./peer { Peer }
+import ./protocol { Epoch, Heartbeat, Interval, Reply, Time, Timing }
 import ./roster { Roster }
 import ./saves
 import ./stakes
@@ -16,21 +17,12 @@ pub type Coordinator {
   pub readonly partitions: List<Ownership>,
   pub readonly plan: Assignment,
   pub readonly next_tick: Time,
-  // By consumer. This outlasts membership, so that a delayed heartbeat can't undo a later one.
-  pub readonly newest_stamps: List<Stamp?>,
-  // By consumer, and none for one that isn't a member.
-  pub readonly last_heard: List<Time?>,
-  // By consumer. If the timeout is lowered, a lease can outlast its holder's membership.
-  pub readonly leases: List<Leases>,
-  // By consumer, what its newest stamp was when it was last dropped.
-  pub readonly dropped_after: List<Stamp?>,
-  stakes: List<List<PartitionId>>,  // by consumer
+  pub readonly peers: List<Peer>,  // by consumer
 }
   claim @partitions.size == @roster.topic_of.size and @plan.owners.size == @partitions.size
-  claim @newest_stamps.size == @last_heard.size and @dropped_after.size == @last_heard.size
-  claim @leases.size == @last_heard.size and @stakes.size == @last_heard.size
-  claim every consumer, stake in @stakes {
-    stakes.is_stake(stake, @partitions, @plan.owners, consumer)
+  claim @peers.size == @roster.subscriptions.size
+  claim every consumer, peer in @peers {
+    stakes.is_stake(peer.stake, @partitions, @plan.owners, consumer)
   }
   claim every method { @roster == old @roster }
   claim every method except [set_timeout] { @timing == old @timing }
@@ -54,12 +46,7 @@ pub type Coordinator {
   }
   // Every owner has a lease that can run out: the last that it was offered as a member.
   claim every record in @partitions {
-    if record.owner is some(owner) {
-      owner < @leases.size and any lease in @leases[owner].offered {
-        lease.stamp
-          == if @last_heard[owner] is none { @dropped_after[owner] } else { @newest_stamps[owner] }
-      }
-    }
+    if record.owner is some(owner) { owner < @peers.size and @peers[owner].has_last_lease() }
   }
   // The plan names only its members.
   claim every planned in @plan.owners {
@@ -79,18 +66,14 @@ pub fn Coordinator.new(roster: Roster, timing: Timing) -> Coordinator {
     partitions: List.filled(roster.topic_of.size, Ownership()),
     plan: Assignment { members: [], owners: List.filled(roster.topic_of.size, none) },
     next_tick: timing.heartbeat,
-    newest_stamps: List.filled(roster.subscriptions.size, none),
-    last_heard: List.filled(roster.subscriptions.size, none),
-    leases: List.filled(roster.subscriptions.size, Leases()),
-    dropped_after: List.filled(roster.subscriptions.size, none),
-    stakes: List.filled(roster.subscriptions.size, []),
+    peers: List.filled(roster.subscriptions.size, Peer()),
   }
 }
 
 // All that a dropped member still owns is withdrawn, so no further reply lets it read.
 pub spec fn Coordinator.withdraws_from_dropped(self) -> Bool {
   every partition, record in @partitions {
-    if record.owner is some(owner) and @last_heard[owner] is none {
+    if record.owner is some(owner) and @peers[owner].standing is :outsider {
       @plan.owners[partition] != owner
     }
   }
@@ -98,18 +81,12 @@ pub spec fn Coordinator.withdraws_from_dropped(self) -> Bool {
 
 pub spec fn Coordinator.has_only_members_as_owners(self) -> Bool {
   every record in @partitions {
-    if record.owner is some(owner) { @last_heard[owner] is not none }
+    if record.owner is some(owner) { @peers[owner].standing is :member(_) }
   }
 }
 
-// Each lease ends within a timeout from now, and a member's by the time that it could be dropped.
 pub spec fn Coordinator.has_no_long_lease(self, now: Time) -> Bool {
-  every consumer, heard in @last_heard {
-    every lease in @leases[consumer].offered {
-      lease.end <= now + @timing.timeout
-        and if heard is some(time) { lease.end <= time + @timing.timeout }
-    }
-  }
+  every peer in @peers { peer.has_no_long_lease(now, @timing.timeout) }
 }
 
 pub fn Coordinator.set_timeout(edit self, timeout: Interval) {
@@ -119,33 +96,53 @@ pub fn Coordinator.set_timeout(edit self, timeout: Interval) {
 }
 
 pub fn Coordinator.members(self) -> List<ConsumerId> {
-  claim every consumer, heard in @last_heard { result.has(consumer) == (heard is not none) }
+  claim every consumer, peer in @peers { result.has(consumer) == (peer.standing is :member(_)) }
 
   // Their order is fixed, so the same group always gives the same list.
   claim every index in 1..result.size { result[index - 1] < result[index] }
-  claim every member in result { member < @last_heard.size }
+  claim every member in result { member < @peers.size }
 
   var members = List<ConsumerId>()
-  for consumer, heard in @last_heard {
-    if heard is not none { members.push(consumer) }
+  for consumer, peer in @peers {
+    if peer.is_member() { members.push(consumer) }
   }
 
   members
 }
 
+// The list of members depends on nothing but who they are.
+proof fn same_members(a: Coordinator, b: Coordinator) {
+  claim if a.peers.size == b.peers.size
+      and (every id, peer in a.peers { peer.standing == b.peers[id].standing }) {
+    a.members() == b.members()
+  } by {
+    prove every member in a.members() {
+      member < a.peers.size and a.peers[member].standing is :member(_)
+    }
+
+    prove every member in b.members() {
+      member < b.peers.size and b.peers[member].standing is :member(_)
+    }
+
+    prove every member in a.members() { b.members().has(member) }
+    prove every member in b.members() { a.members().has(member) }
+    same_members_sorted(a.members(), b.members(), (x, y) => x < y)
+  }
+}
+
 // Drops the members that have been silent too long, and makes a new plan if the group has changed.
 // Planning here, and not at each heartbeat, lets members that join together share one rebalance.
 pub fn Coordinator.tick(edit self, now: Time, edit events: List<Event>) {
-  // It drops just the members that have been silent for the timeout that's in force now.
-  claim @last_heard.size == (old @last_heard).size
-  claim every consumer, was in old @last_heard {
-    @last_heard[consumer] == if (old self).is_overdue(consumer, now) { none } else { was }
-  }
-
-  // It notes the last that it had heard from each of them.
-  claim every consumer, was in old @dropped_after {
-    @dropped_after[consumer]
-      == if (old self).is_overdue(consumer, now) { @newest_stamps[consumer] } else { was }
+  // It drops just the members that have been silent for the timeout that's in force now, and notes
+  // the last that it had heard from each of them.
+  claim every consumer, was in old @peers {
+    peer = @peers[consumer]
+    peer.newest_stamp == was.newest_stamp
+      and if was.is_overdue(now, @timing.timeout) {
+        peer.standing is :outsider and peer.dropped_after == was.newest_stamp
+      } else {
+        peer.standing == was.standing and peer.dropped_after == was.dropped_after
+      }
   }
 
   // The plan is for the present members, and an unchanged group keeps the one that it has.
@@ -154,17 +151,18 @@ pub fn Coordinator.tick(edit self, now: Time, edit events: List<Event>) {
   claim @withdraws_from_dropped()
 
   // No lease is forgotten before it's over.
-  claim every consumer, was in old @leases {
-    @leases[consumer] == was
-      or (@leases[consumer].offered.is_empty() and every lease in was.offered { lease.end <= now })
+  claim every consumer, was in old @peers {
+    @peers[consumer].leases == was.leases
+      or (@peers[consumer].leases.offered.is_empty()
+        and every lease in was.leases.offered { lease.end <= now })
   }
 
   // No position changes, and a partition is freed just when its owner is out of the group and can
   // have no lease.
   claim every partition, was in old @partitions {
     if was.owner is some(owner)
-        and @last_heard[owner] is none
-        and (every lease in (old @leases)[owner].offered { lease.end <= now }) {
+        and @peers[owner].standing is :outsider
+        and (every lease in (old @peers)[owner].leases.offered { lease.end <= now }) {
       @partitions[partition].owner is none
         and @partitions[partition].saved == was.saved
         and @partitions[partition].epoch == was.epoch
@@ -182,45 +180,38 @@ pub fn Coordinator.tick(edit self, now: Time, edit events: List<Event>) {
   // A group in which nobody has come, gone or fallen silent isn't disturbed at all. A partition
   // can only change if it was waiting for a member that had already been dropped.
   claim if (old self).members() == old @plan.members
-      and (every heard in old @last_heard {
-        if heard is some(time) { now < time + @timing.timeout }
-      }) {
+      and (every was in old @peers { not was.is_overdue(now, @timing.timeout) }) {
     @plan == old @plan
       and events.size == (old events).size
       and every partition, was in old @partitions {
         @partitions[partition] == was
-          or (was.owner is some(owner) and (old @last_heard)[owner] is none)
+          or (was.owner is some(owner) and (old @peers)[owner].standing is :outsider)
       }
   }
 
   claim @next_tick == now + @timing.heartbeat
 
   @next_tick = now + @timing.heartbeat
-  for consumer in 0..@last_heard.size {
-    if @last_heard[consumer] is some(heard) and heard + @timing.timeout <= now {
-      @last_heard[consumer] = none
-      @dropped_after[consumer] = @newest_stamps[consumer]
-      events.push(:membership(consumer, :expired))
+  for consumer, edit peer in @peers {
+    invariant if every was in old @peers { not was.is_overdue(now, @timing.timeout) } {
+      events.size == (old events).size
     }
 
-    // A member that's dropped may still be reading, under a lease from a longer timeout.
-    if @last_heard[consumer] is none and @leases[consumer].have_run_out(now) {
-      @leases[consumer] = Leases()
-      stakes.revoke_all(edit @partitions, consumer, @stakes[consumer])
-    }
+    if peer.drop_if_silent(now, @timing.timeout) { events.push(:membership(consumer, :expired)) }
+    if peer.forget_ended_leases(now) { stakes.revoke_all(edit @partitions, consumer, peer.stake) }
   }
 
   members = @members()
+  spec checked = self
+  proof same_members(old self, checked)
   if members != @plan.members { @replan(members, edit events) }
-}
-
-spec fn Coordinator.is_overdue(self, consumer: ConsumerId, now: Time) -> Bool {
-  consumer < @last_heard.size
-    and @last_heard[consumer] is some(heard)
-    and heard + @timing.timeout <= now
+  proof same_members(checked, self)
 }
 
 fn Coordinator.replan(edit self, members: [ConsumerId], edit events: List<Event>) {
+  claim @partitions == old @partitions and @plan.members == members
+  claim every consumer, was in old @peers { @peers[consumer].differs_only_in_stake(was) }
+
   homes = List.filled_by(@partitions.size, partition => {
     assignor.home(@plan.owners[partition], @partitions[partition].last_owner)
   })
@@ -241,7 +232,8 @@ fn Coordinator.replan(edit self, members: [ConsumerId], edit events: List<Event>
     }
   }
 
-  @stakes = stakes.find_all(@partitions, plan.owners, @stakes.size)
+  found = stakes.find_all(@partitions, plan.owners, @peers.size)
+  for consumer, edit peer in @peers { peer.stake = found[consumer] }
   @plan = plan
 }
 
@@ -253,32 +245,33 @@ pub fn Coordinator.receive(
   edit events: List<Event>,
 ) -> Reply? {
   spec sender = heartbeat.sender
+  spec before = (old @peers)[sender]
   spec is_restart =
-    old @newest_stamps[sender] is some(newest) and newest.incarnation != heartbeat.stamp.incarnation
+    before.newest_stamp is some(newest) and newest.incarnation != heartbeat.stamp.incarnation
 
   // The sender was dropped, and shows neither a reply since then nor a restart.
-  spec is_kept_out = old @last_heard[sender] is none
-    and old @dropped_after[sender] is some(last)
+  spec is_kept_out = before.standing is :outsider
+    and before.dropped_after is some(last)
     and heartbeat.answered <= last
   spec stays = not heartbeat.is_leaving and not is_kept_out
-  claim @plan == old @plan and @dropped_after == old @dropped_after
-  claim (result is none)
-    == (old @newest_stamps[sender] is some(newest) and heartbeat.stamp <= newest)
+  claim @plan == old @plan and @peers[sender].dropped_after == before.dropped_after
+  claim (result is none) == (before.newest_stamp is some(newest) and heartbeat.stamp <= newest)
 
   // A stale heartbeat changes nothing, and any other makes itself and those before it stale.
   claim if result is none {
     identical(self, old self)
   } else {
-    @newest_stamps == (old @newest_stamps).with_item_at(sender, heartbeat.stamp)
+    @peers[sender].newest_stamp == heartbeat.stamp
   }
 
-  // Only the sender's membership changes. If it's staying, its silence counts from now.
-  claim @last_heard
-    == if result is none {
-      old @last_heard
-    } else {
-      (old @last_heard).with_item_at(sender, if stays { now } else { none })
-    }
+  // Only the sender's record changes. If it's staying, its silence counts from now.
+  claim every id, was in old @peers {
+    if id != sender { @peers[id] == was }
+  }
+
+  claim if result is not none {
+    @peers[sender].standing == if stays { :member(now) } else { :outsider }
+  }
 
   // A position only goes up, to what its present owner reports under the present epoch.
   claim every partition, was in old @partitions {
@@ -368,7 +361,10 @@ pub fn Coordinator.receive(
   // One that isn't a member is granted nothing new.
   claim if result is some(reply) {
     if stays {
-      @leases[sender].offered.has(Lease { stamp: reply.stamp, end: reply.sent_at + reply.timeout })
+      @peers[sender].leases.offered.has(Lease {
+        stamp: reply.stamp,
+        end: reply.sent_at + reply.timeout,
+      })
     } else {
       every partition, _ in reply.grants {
         not heartbeat.is_leaving and (old @partitions)[partition].owner == sender
@@ -383,14 +379,10 @@ pub fn Coordinator.receive(
   }
 
   // An earlier lease still counts, unless the heartbeat shows that a later reply has replaced it.
-  claim every id, was in old @leases {
-    if id != sender { @leases[id] == was }
-  }
-
   claim if result is not none {
-    every was in (old @leases)[sender].offered {
+    every was in before.leases.offered {
       if was.stamp >= heartbeat.answered {
-        any lease in @leases[sender].offered {
+        any lease in @peers[sender].leases.offered {
           lease == was or (lease.stamp == heartbeat.stamp and lease.end >= was.end)
         }
       }
@@ -399,40 +391,30 @@ pub fn Coordinator.receive(
 
   // No other lease counts, so none keeps a partition waiting for nothing.
   claim if result is some(reply) {
-    every lease in @leases[sender].offered {
-      ((old @leases)[sender].offered.has(lease) and lease.stamp >= heartbeat.answered)
+    every lease in @peers[sender].leases.offered {
+      (before.leases.offered.has(lease) and lease.stamp >= heartbeat.answered)
         or (stays and lease.stamp == reply.stamp and lease.end == reply.sent_at + reply.timeout)
     }
   }
 
   consumer = heartbeat.sender
-  newest = @newest_stamps[consumer]
-  if newest is some(stamp) and heartbeat.stamp <= stamp { return none }
-  @newest_stamps[consumer] = heartbeat.stamp
-  has_restarted = newest is some(stamp) and stamp.incarnation != heartbeat.stamp.incarnation
-  was_member = @last_heard[consumer] is not none
-  is_member = not heartbeat.is_leaving and (was_member or @may_admit(heartbeat))
-  if membership_change(was_member, is_member, has_restarted) is some(change) {
+  edit peer = @peers[consumer]
+  if peer.is_stale(heartbeat) { return none }
+  has_restarted = peer.has_restarted(heartbeat)
+  if peer.hear(heartbeat, now, @timing.timeout) is some(change) {
     events.push(:membership(consumer, change))
   }
 
-  @last_heard[consumer] = if is_member { now } else { none }
-  @leases[consumer].forget_before(heartbeat.answered)
   saves.save_progress(edit @partitions, heartbeat, edit events)
 
   // A restarted member keeps its place in the plan, so it gets the same partitions under new
   // epochs.
   if has_restarted or heartbeat.is_leaving {
-    stakes.revoke_all(edit @partitions, consumer, @stakes[consumer])
+    stakes.revoke_all(edit @partitions, consumer, peer.stake)
   }
 
-  if is_member {
-    @leases[consumer].offer(Lease {
-      stamp: heartbeat.stamp,
-      end: heartbeat.sent_at + @timing.timeout,
-    })
-
-    stakes.grant_free(edit @partitions, @plan.owners, consumer, @stakes[consumer], edit events)
+  if peer.is_member() {
+    stakes.grant_free(edit @partitions, @plan.owners, consumer, peer.stake, edit events)
   }
 
   Reply {
@@ -441,25 +423,12 @@ pub fn Coordinator.receive(
     sent_at: heartbeat.sent_at,
     timeout: @timing.timeout,
     is_farewell: heartbeat.is_leaving,
-    grants: stakes.grants_of(@partitions, @plan.owners, consumer, @stakes[consumer]),
+    grants: stakes.grants_of(@partitions, @plan.owners, consumer, peer.stake),
   }
-}
-
-// A process that was dropped has to have had a reply since then. A newer process always passes,
-// since its stamps are all higher. Either may have died since it sent the heartbeat.
-fn Coordinator.may_admit(self, heartbeat: Heartbeat) -> Bool {
-  if @dropped_after[heartbeat.sender] is some(last) { heartbeat.answered > last } else { true }
 }
 
 spec fn releases(heartbeat: Heartbeat, partition: PartitionId, epoch: Epoch) -> Bool {
   heartbeat.progress.get(partition) is some(progress)
     and progress.epoch == epoch
     and progress.is_released
-}
-
-table membership_change(was_member: Bool, is_member: Bool, has_restarted: Bool) -> Membership? {
-  false | true  | _    => :admitted
-  true  | false | _    => :departed
-  true  | true  | true => :restarted
-  _     | _     | _    => none
 }

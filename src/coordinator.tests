@@ -1,4 +1,4 @@
-import ./protocol { Grant, Progress }
+import ./protocol { Grant, Progress, Stamp }
 
 const ann = 0
 const bob = 1

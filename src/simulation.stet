@@ -85,7 +85,7 @@ pub type Simulation {
   claim every id, slot in @consumers { @agenda.times[id] == slot?.next_tick() }
   // The rest are why. Each is a claim of its own, since that's much quicker to prove.
   claim coverage.covers_packets(@ticked, @network.history)
-  claim @consumers.size == @coordinator.newest_stamps.size
+  claim @consumers.size == @coordinator.peers.size
     and @coordinator.timing == Timing { ..@scenario.timing, timeout: @coordinator.timing.timeout }
     and @coordinator.roster == @scenario.roster
   claim every id, slot in @consumers {

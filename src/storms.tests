@@ -309,7 +309,7 @@ fn expect_reported(scenario: Scenario, moves: [Int]) {
 type Graveyard { processes: Set<(ConsumerId, Size)> = Set() }
 
 fn last_heard_incarnation(coordinator: Coordinator, id: ConsumerId) -> Size {
-  coordinator.newest_stamps[id]?.incarnation else panic("a member has been heard")
+  coordinator.peers[id].newest_stamp?.incarnation else panic("a member has been heard")
 }
 
 fn Graveyard.see_drop(edit self, simulation: Simulation, id: ConsumerId) {
@@ -337,8 +337,8 @@ fn Silences.see(edit self, simulation: Simulation, scenario: Scenario, events: [
   }
 
   is_check = now.ms() % scenario.timing.heartbeat.ms() == 0
-  for id, newest in coordinator.newest_stamps {
-    stamp = newest else continue
+  for id, peer in coordinator.peers {
+    stamp = peer.newest_stamp else continue
     edit heard = @heard.get_or_insert(id, (stamp, now))
     if heard.0 != stamp { heard = (stamp, now) }
     if is_check and now - heard.1 >= timeout {
@@ -404,7 +404,7 @@ fn check_run(scenario: Scenario, edit reach: Reach) {
     for partition, record in simulation.coordinator.partitions {
       watches[partition].see_saved(record.saved)
       if record.owner is none { watches[partition].owner = none }
-      if record.owner is some(owner) and simulation.coordinator.last_heard[owner] is none {
+      if record.owner is some(owner) and not simulation.coordinator.peers[owner].is_member() {
         expect has_timeout_step  // Rule 14
         if watches[partition].is_being_read { reach.has_read_while_dropped = true }
       }
