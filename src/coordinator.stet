@@ -3,7 +3,6 @@
 import ./assignor
 import ./events { Assignment, Event, PartitionEvent }
 import ./ids { ConsumerId, PartitionId }
-import ./leases { Lease }
 import ./ownership { Ownership }
 import ./peer { Peer }
 import ./protocol { Epoch, Heartbeat, Interval, Reply, Time, Timing }
@@ -246,52 +245,30 @@ pub fn Coordinator.receive(
 ) -> Reply? {
   spec sender = heartbeat.sender
   spec before = (old @peers)[sender]
-  spec is_restart =
-    before.newest_stamp is some(newest) and newest.incarnation != heartbeat.stamp.incarnation
 
-  // The sender was dropped, and shows neither a reply since then nor a restart.
-  spec is_kept_out = before.standing is :outsider
-    and before.dropped_after is some(last)
-    and heartbeat.answered <= last
-  spec stays = not heartbeat.is_leaving and not is_kept_out
-  claim @plan == old @plan and @peers[sender].dropped_after == before.dropped_after
+  // Just a stale heartbeat is ignored, and it changes nothing.
   claim (result is none) == (before.newest_stamp is some(newest) and heartbeat.stamp <= newest)
+  claim if result is none { identical(self, old self) }
 
-  // A stale heartbeat changes nothing, and any other makes itself and those before it stale.
-  claim if result is none {
-    identical(self, old self)
-  } else {
-    @peers[sender].newest_stamp == heartbeat.stamp
-  }
-
-  // Only the sender's record changes. If it's staying, its silence counts from now.
+  // Membership and leases change only for the sender.
   claim every id, was in old @peers {
     if id != sender { @peers[id] == was }
   }
 
+  claim if result is not none { @peers[sender].has_heard(before, heartbeat, now) }
   claim if result is not none {
-    @peers[sender].standing == if stays { :member(now) } else { :outsider }
+    @peers[sender].has_renewed(before, heartbeat, @timing.timeout)
   }
 
-  // A position only goes up, to what its present owner reports under the present epoch.
-  claim every partition, was in old @partitions {
-    @partitions[partition].saved == was.saved
-      or (was.owner == sender
-        and heartbeat.progress.get(partition) is some(progress)
-        and progress.epoch == was.epoch
-        and was.saved < progress.position
-        and progress.position == @partitions[partition].saved)
-  }
-
-  // What the present owner reports is saved, even as it releases the partition or leaves.
+  // Each partition's position and owner follow from the heartbeat and the plan.
   claim if result is not none {
     every partition, was in old @partitions {
-      if was.owner == sender
-          and heartbeat.progress.get(partition) is some(progress)
-          and progress.epoch == was.epoch {
-        @partitions[partition].saved == max(was.saved, progress.position)
-      }
+      @partitions[partition].saved == saves.position_after(was, partition, heartbeat)
     }
+  }
+
+  claim if result is not none {
+    every partition, was in old @partitions { @has_right_owner(partition, was, before, heartbeat) }
   }
 
   // A save is reported as refused just if work is lost by that.
@@ -302,99 +279,19 @@ pub fn Coordinator.receive(
 
   claim if result is not none { saves.reports_lost_work(events, heartbeat, old @partitions) }
 
-  // A partition that's free, or that the sender gives up by releasing it, leaving or restarting, is
-  // the sender's under a new epoch if it's staying and the plan says so. Otherwise it's left free.
-  claim if result is not none {
-    every partition, was in old @partitions {
-      if was.owner is none
-          or (was.owner == sender
-            and (is_restart or heartbeat.is_leaving or releases(heartbeat, partition, was.epoch))) {
-        if @plan.owners[partition] == sender and stays {
-          @partitions[partition].owner == sender and @partitions[partition].epoch > was.epoch
-        } else {
-          @partitions[partition].owner is none and @partitions[partition].epoch == was.epoch
-        }
-      }
-    }
-  }
-
-  // A partition is only granted to the consumer that the plan names, and under a new epoch.
-  claim every partition, was in old @partitions {
-    if @partitions[partition].owner is some(owner) and was.owner != owner {
-      @plan.owners[partition] == owner and @partitions[partition].epoch > was.epoch
-    }
-  }
-
-  // Nothing is taken from another consumer.
-  claim every partition, was in old @partitions {
-    if was.owner is some(owner) and owner != sender { @partitions[partition] == was }
-  }
-
-  // The sender keeps what it owns, unless it releases it, leaves or has restarted.
-  claim if not heartbeat.is_leaving and not is_restart {
-    every partition, was in old @partitions {
-      if was.owner == sender and not releases(heartbeat, partition, was.epoch) {
-        @partitions[partition].owner == sender and @partitions[partition].epoch == was.epoch
-      }
-    }
-  }
-
-  // The reply lists just what the sender owns, each with its saved position, and withdraws just
-  // what the plan gives to someone else.
+  // The reply lists just what the sender owns, in order, each with its saved position. It withdraws
+  // just what the plan gives to someone else.
   claim if result is some(reply) {
-    reply.recipient == sender
+    answers(reply, heartbeat, @timing.timeout)
       and stakes.lists_owned(reply.grants, @partitions, @plan.owners, sender)
+      and protocol.is_in_order(reply.grants)
   }
 
-  claim if result is some(reply) { protocol.is_in_order(reply.grants) }
-
-  // The reply carries the heartbeat's own stamp and time, which the sender's lease is counted from.
-  // That lasts for the timeout that's in force now.
-  claim if result is some(reply) {
-    reply.stamp == heartbeat.stamp
-      and reply.sent_at == heartbeat.sent_at
-      and reply.timeout == @timing.timeout
-      and reply.is_farewell == heartbeat.is_leaving
-  }
-
-  // So that lease never outlasts the time for which the coordinator keeps the sender's partitions.
-  // One that isn't a member is granted nothing new.
-  claim if result is some(reply) {
-    if stays {
-      @peers[sender].leases.offered.has(Lease {
-        stamp: reply.stamp,
-        end: reply.sent_at + reply.timeout,
-      })
-    } else {
-      every partition, _ in reply.grants {
-        not heartbeat.is_leaving and (old @partitions)[partition].owner == sender
-      }
-    }
-  }
-
+  // The simulation's claims rely on these staying true.
   claim if (old self).withdraws_from_dropped() { @withdraws_from_dropped() }
   claim if (old self).has_only_members_as_owners() { @has_only_members_as_owners() }
   claim if (old self).has_no_long_lease(now) and heartbeat.sent_at <= now {
     @has_no_long_lease(now)
-  }
-
-  // An earlier lease still counts, unless the heartbeat shows that a later reply has replaced it.
-  claim if result is not none {
-    every was in before.leases.offered {
-      if was.stamp >= heartbeat.answered {
-        any lease in @peers[sender].leases.offered {
-          lease == was or (lease.stamp == heartbeat.stamp and lease.end >= was.end)
-        }
-      }
-    }
-  }
-
-  // No other lease counts, so none keeps a partition waiting for nothing.
-  claim if result is some(reply) {
-    every lease in @peers[sender].leases.offered {
-      (before.leases.offered.has(lease) and lease.stamp >= heartbeat.answered)
-        or (stays and lease.stamp == reply.stamp and lease.end == reply.sent_at + reply.timeout)
-    }
   }
 
   consumer = heartbeat.sender
@@ -427,8 +324,45 @@ pub fn Coordinator.receive(
   }
 }
 
+// Says who owns a partition after a heartbeat, given its record and the sender's from before that.
+spec fn Coordinator.has_right_owner(
+  self,
+  partition: PartitionId,
+  was: Ownership,
+  peer: Peer,
+  heartbeat: Heartbeat,
+) -> Bool {
+  record = @partitions[partition]
+  sender = heartbeat.sender
+  gives_it_up = heartbeat.is_leaving
+    or peer.is_restarted_by(heartbeat)
+    or releases(heartbeat, partition, was.epoch)
+
+  if was.owner is some(owner) and owner != sender {
+    // Nothing is taken from another consumer.
+    record == was
+  } else if was.owner == sender and not gives_it_up {
+    record.owner == sender and record.epoch == was.epoch
+  } else if @plan.owners[partition] == sender and peer.stays_after(heartbeat) {
+    // It's free, so it's granted as the plan says, under a new epoch.
+    record.owner == sender and record.epoch > was.epoch
+  } else {
+    record.owner is none and record.epoch == was.epoch
+  }
+}
+
 spec fn releases(heartbeat: Heartbeat, partition: PartitionId, epoch: Epoch) -> Bool {
   heartbeat.progress.get(partition) is some(progress)
     and progress.epoch == epoch
     and progress.is_released
+}
+
+// The reply carries the heartbeat's own stamp and time, which the sender's lease is counted from.
+// That lasts for the timeout that's in force.
+spec fn answers(reply: Reply, heartbeat: Heartbeat, timeout: Interval) -> Bool {
+  reply.recipient == heartbeat.sender
+    and reply.stamp == heartbeat.stamp
+    and reply.sent_at == heartbeat.sent_at
+    and reply.timeout == timeout
+    and reply.is_farewell == heartbeat.is_leaving
 }

@@ -82,6 +82,49 @@ pub spec fn Peer.is_overdue(self, now: Time, timeout: Interval) -> Bool {
   @standing is :member(last_heard) and last_heard + timeout <= now
 }
 
+pub spec fn Peer.is_restarted_by(self, heartbeat: Heartbeat) -> Bool {
+  @newest_stamp is some(newest) and newest.incarnation != heartbeat.stamp.incarnation
+}
+
+// It's a member after this heartbeat, unless that's a goodbye, or it was dropped and shows neither
+// a reply since then nor a restart.
+pub spec fn Peer.stays_after(self, heartbeat: Heartbeat) -> Bool {
+  is_kept_out =
+    @standing is :outsider and @dropped_after is some(last) and heartbeat.answered <= last
+  not heartbeat.is_leaving and not is_kept_out
+}
+
+// The heartbeat has made itself and those before it stale. If the consumer is staying, its silence
+// counts from now.
+pub spec fn Peer.has_heard(self, before: Peer, heartbeat: Heartbeat, now: Time) -> Bool {
+  @newest_stamp == heartbeat.stamp
+    and @dropped_after == before.dropped_after
+    and @standing == if before.stays_after(heartbeat) { :member(now) } else { :outsider }
+}
+
+// Its leases are just those that it may have, once the heartbeat has been answered.
+pub spec fn Peer.has_renewed(self, before: Peer, heartbeat: Heartbeat, timeout: Interval) -> Bool {
+  stays = before.stays_after(heartbeat)
+  offer = Lease { stamp: heartbeat.stamp, end: heartbeat.sent_at + timeout }
+
+  // An earlier lease still counts, unless the heartbeat shows that a later reply has replaced it.
+  forgets_none = every was in before.leases.offered {
+    if was.stamp >= heartbeat.answered {
+      any lease in @leases.offered {
+        lease == was or (lease.stamp == heartbeat.stamp and lease.end >= was.end)
+      }
+    }
+  }
+
+  // No other lease counts, so none keeps a partition waiting for nothing.
+  invents_none = every lease in @leases.offered {
+    (before.leases.offered.has(lease) and lease.stamp >= heartbeat.answered)
+      or (stays and lease == offer)
+  }
+
+  forgets_none and invents_none and if stays { @leases.offered.has(offer) }
+}
+
 pub spec fn Peer.differs_only_in_stake(self, other: Peer) -> Bool {
   identical(self, Peer { ..other, stake: @stake })
 }

@@ -1,6 +1,6 @@
 // Saves the positions in a heartbeat, and reports a former owner's as refused if that loses work.
 import ./events { Event, PartitionEvent }
-import ./ids { ConsumerId }
+import ./ids { ConsumerId, PartitionId }
 import ./ownership { Ownership }
 import ./protocol { Heartbeat, Progress }
 
@@ -45,6 +45,18 @@ pub fn save_progress(edit partitions: [Ownership], heartbeat: Heartbeat, edit ev
         position: progress.position,
       }))
     }
+  }
+}
+
+// What the present owner reports under the present epoch is saved, even as it releases the
+// partition or leaves, unless the position would go back. Nothing else is.
+pub spec fn position_after(was: Ownership, partition: PartitionId, heartbeat: Heartbeat) -> Int {
+  if was.owner == heartbeat.sender
+      and heartbeat.progress.get(partition) is some(progress)
+      and progress.epoch == was.epoch {
+    max(was.saved, progress.position)
+  } else {
+    was.saved
   }
 }
 
