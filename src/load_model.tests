@@ -122,7 +122,7 @@ fn run_beside(scenario: Scenario) -> Model {
   var simulation = Simulation(scenario), by_ms = Map<Int, List<Event>>()
   var lapses = Set<(Int, Size)>()  // When whose lease reached its own end.
   loop {
-    lease_ends = simulation.consumers.map(slot => slot?.lease_end)
+    lease_ends = simulation.processes.slots.map(slot => slot?.lease_end)
     events = simulation.advance() else break
     by_ms.get_or_insert(simulation.now.ms(), []).extend(events)
     for consumer, end in lease_ends {

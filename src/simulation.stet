@@ -1,5 +1,4 @@
 // Runs the coordinator and the consumers through a scenario. They meet only through the network.
-import ./agenda { Agenda }
 import ./agreement
 import ./consumer { Consumer }
 import ./coordinator { Coordinator }
@@ -8,6 +7,7 @@ import ./events { Event }
 import ./feed { Feeds }
 import ./ids { ConsumerId, PartitionId }
 import ./network { Network }
+import ./processes { Processes }
 import ./protocol { Heartbeat, Reply, Time, Timing }
 import ./rate { Speed }
 import ./scenario { Action, Scenario }
@@ -20,15 +20,13 @@ pub type Simulation {
   pub readonly coordinator: Coordinator,
   pub readonly network: Network,
   pub readonly feeds: Feeds,
-  // By consumer, and none for one that has no process.
-  pub readonly consumers: List<Consumer?>,
+  pub readonly processes: Processes,
   speeds: List<Speed?>,  // By consumer. These outlast its processes.
-  agenda: Agenda,
   // For proofs, what has happened in the consumers' ticks. It includes every read.
   ticked: ProofOnly<List<Event>> = proof_only([]),
 }
   // A consumer only reads what it subscribes to, and what the coordinator has it down as owning.
-  claim every id, slot in @consumers {
+  claim every id, slot in @processes.slots {
     if slot is some(consumer) {
       every partition, holding in consumer.holdings {
         if holding.state is :reading {
@@ -39,8 +37,8 @@ pub type Simulation {
     }
   }
   // No two consumers read a partition at once.
-  claim every first, one in @consumers {
-    every second, other in @consumers {
+  claim every first, one in @processes.slots {
+    every second, other in @processes.slots {
       every partition: PartitionId {
         if one is some(a)
             and other is some(b)
@@ -53,7 +51,7 @@ pub type Simulation {
   }
   // No message is skipped: all that come before a saved position, or a consumer's, have been read.
   claim coverage.covers_saved(@ticked, @coordinator)
-  claim every slot in @consumers {
+  claim every slot in @processes.slots {
     if slot is some(consumer) { coverage.covers_holdings(@ticked, consumer) }
   }
   // No message is read before it's written, and no saved position is past the end of its log.
@@ -62,7 +60,7 @@ pub type Simulation {
     every position in 0..record.saved { @feeds.is_written(partition, position, @now) }
   }
   // Each consumer has its partitions in order, which its claims about a fair round depend on.
-  claim every slot in @consumers {
+  claim every slot in @processes.slots {
     if slot is some(consumer) { protocol.is_in_order(consumer.holdings) }
   }
   // Only a step changes the timeout.
@@ -72,7 +70,7 @@ pub type Simulation {
     every reply in @network.history.replies { reply.timeout == @scenario.timing.timeout }
   }
   claim if @scenario.has_fixed_timeout() {
-    every slot in @consumers {
+    every slot in @processes.slots {
       if slot is some(consumer) and consumer.lease_end is some(end) {
         end <= @now + @scenario.timing.timeout
       }
@@ -80,15 +78,12 @@ pub type Simulation {
   }
   // And a dropped member's partitions are free at once, since only a member ever owns one.
   claim if @scenario.has_fixed_timeout() { @coordinator.has_only_members_as_owners() }
-  // The agenda is never out of date.
-  claim @agenda.times.size == @consumers.size
-  claim every id, slot in @consumers { @agenda.times[id] == slot?.next_tick() }
   // The rest are why. Each is a claim of its own, since that's much quicker to prove.
   claim coverage.covers_packets(@ticked, @network.history)
-  claim @consumers.size == @coordinator.peers.size
+  claim @processes.slots.size == @coordinator.peers.size
     and @coordinator.timing == Timing { ..@scenario.timing, timeout: @coordinator.timing.timeout }
     and @coordinator.roster == @scenario.roster
-  claim every id, slot in @consumers {
+  claim every id, slot in @processes.slots {
     if slot is some(consumer) {
       consumer.id == id
         and consumer.timing == @scenario.timing
@@ -105,35 +100,35 @@ pub type Simulation {
   claim agreement.remembers(@coordinator, @network.history.replies)
   claim agreement.repeats_standing_grants(@coordinator, @network.history.replies)
   claim agreement.revives_no_grant(@network.history.replies)
-  claim every slot in @consumers {
+  claim every slot in @processes.slots {
     if slot is some(consumer) {
       agreement.holds_only_grants(consumer, @network.history.replies)
     }
   }
-  claim every slot in @consumers {
+  claim every slot in @processes.slots {
     if slot is some(consumer) {
       agreement.is_newest(consumer, @coordinator, @network.history.heartbeats)
     }
   }
-  claim every slot in @consumers {
+  claim every slot in @processes.slots {
     if slot is some(consumer) {
       agreement.stands_by_reports(consumer, @coordinator, @network.history.heartbeats)
     }
   }
-  claim every slot in @consumers {
+  claim every slot in @processes.slots {
     if slot is some(consumer) {
       agreement.has_had_answers(consumer, @network.history.heartbeats)
     }
   }
-  claim every slot in @consumers {
+  claim every slot in @processes.slots {
     if slot is some(consumer) { agreement.has_backed_lease(consumer, @coordinator) }
   }
-  claim every slot in @consumers {
+  claim every slot in @processes.slots {
     if slot is some(consumer) {
       agreement.has_backed_offers(consumer, @coordinator, @network.history.replies, @now)
     }
   }
-  claim every slot in @consumers {
+  claim every slot in @processes.slots {
     if slot is some(consumer) {
       agreement.follows_saved(consumer, @coordinator, @network.history.replies)
     }
@@ -147,9 +142,8 @@ pub fn Simulation.new(scenario: Scenario) -> Simulation {
     coordinator: Coordinator(scenario.roster, scenario.timing),
     network: Network(scenario.conditions, scenario.seed),
     feeds: Feeds(scenario),
-    consumers: List.filled(scenario.roster.subscriptions.size, none),
+    processes: Processes(scenario.roster.subscriptions.size),
     speeds: List.filled(scenario.roster.subscriptions.size, none),
-    agenda: Agenda(scenario.roster.subscriptions.size),
   }
 }
 
@@ -176,7 +170,7 @@ pub fn Simulation.advance(edit self) -> List<Event>? {
   }
 
   // Consumers go first, so that a lease that ends just as its member expires is seen to end first.
-  while @agenda.first() is some(alarm) and alarm.time <= @now {
+  while @processes.first_due() is some(alarm) and alarm.time <= @now {
     @tick_consumer(alarm.consumer, edit events)
   }
 
@@ -189,7 +183,7 @@ fn Simulation.next_due(self) -> Time {
   var next = @coordinator.next_tick
   if @scenario.script.get(@steps_done) is some(step) { next = min(next, step.time) }
   if @network.next_arrival() is some(arrival) { next = min(next, arrival) }
-  if @agenda.first() is some(alarm) { next = min(next, alarm.time) }
+  if @processes.first_due() is some(alarm) { next = min(next, alarm.time) }
   next
 }
 
@@ -210,57 +204,47 @@ fn Simulation.perform(edit self, action: Action, edit events: List<Event>) {
     }
     :consumer(:cut, id) => @network.cut(id)
     :consumer(:heal, id) => @network.heal(id)
-    :consumer(:leave, id) => if edit @consumers[id] is some(consumer) {
-      consumer.leave(@now, edit events)
-      @agenda.set(id, consumer.next_tick())
+    :consumer(:leave, id) => {
+      @processes.change(id, (edit consumer) => consumer.leave(@now, edit events))
     }
     :consumer(:crash, id) => @kill(id, edit events)
-    :consumer(:join, id) => {
-      // The last process may still be leaving. It can't wait for its farewell, but if it has only
-      // just left, it still has its goodbye to post.
-      @tick_consumer(id, edit events)
-      @kill(id, edit events)
-      @start_count += 1
-      @consumers[id] = Consumer(id, @start_count, @scenario.timing, @now)
-      @agenda.set(id, @consumers[id]?.next_tick())
-      @start_turns(id)
-    }
+    :consumer(:join, id) => @join(id, edit events)
   }
+}
+
+fn Simulation.join(edit self, id: ConsumerId, edit events: List<Event>) {
+  // The last process may still be leaving. It can't wait for its farewell, but if it has only just
+  // left, it still has its goodbye to post.
+  if @processes.is_due(id, @now) { @tick_consumer(id, edit events) }
+  @kill(id, edit events)
+  @start_count += 1
+  @processes.start(Consumer(id, @start_count, @scenario.timing, @now))
+  @start_turns(id)
 }
 
 fn Simulation.start_turns(edit self, id: ConsumerId) {
   speed = @speeds[id] else return
-  edit consumer = @consumers[id] else return
-  consumer.set_speed(speed, @now)
-  @agenda.set(id, consumer.next_tick())
+  @processes.change(id, (edit consumer) => consumer.set_speed(speed, @now))
 }
 
 fn Simulation.kill(edit self, id: ConsumerId, edit events: List<Event>) {
-  if edit @consumers[id] is some(consumer) { consumer.crash(edit events) }
-  @consumers[id] = none
-  @agenda.set(id, none)
+  @processes.change(id, (edit consumer) => consumer.crash(edit events))
 }
 
 fn Simulation.tick_consumer(edit self, id: ConsumerId, edit events: List<Event>) {
-  edit consumer = @consumers[id] else return
-  if consumer.next_tick() > @now { return }
   spec earlier_count = events.size
-  spec before = consumer
-  due = consumer.tick(@now, @feeds, edit events)
-  @agenda.set(id, consumer.next_tick())
-  @ticked = proof_only(@ticked + events[earlier_count..])
+  @processes.change(id, (edit consumer) => {
+    if consumer.tick(@now, @feeds, edit events) is some(heartbeat) {
+      @network.post(:heartbeat(heartbeat))
+    }
+  })
 
-  // These make the proof quicker.
-  prove coverage.covers_holdings(@ticked, consumer)
-  prove every partition, holding in before.holdings { consumer.holds(partition, holding.epoch) }
-  prove agreement.follows_saved(consumer, @coordinator, @network.history.replies)
-  prove agreement.holds_only_grants(consumer, @network.history.replies)
-  if due is some(heartbeat) { @network.post(:heartbeat(heartbeat)) }
+  @ticked = proof_only(@ticked + events[earlier_count..])
 }
 
 // Each consumer has noticed the end of its lease.
 spec fn Simulation.are_on_time(self) -> Bool {
-  every slot in @consumers {
+  every slot in @processes.slots {
     if slot is some(consumer) and consumer.lease_end is some(end) { @now < end }
   }
 }
@@ -291,7 +275,7 @@ fn Simulation.deliver_heartbeat(edit self, heartbeat: Heartbeat, edit events: Li
 
   // While a partition is being read, no other consumer can change its saved position, and nor can
   // an earlier process of the same one.
-  claim every slot in @consumers {
+  claim every slot in @processes.slots {
     if slot is some(consumer) and not agreement.is_from(heartbeat, consumer) {
       every partition, was in old @coordinator.partitions {
         if consumer.is_reading(partition) { @coordinator.partitions[partition].saved == was.saved }
@@ -308,8 +292,8 @@ fn Simulation.deliver_reply(edit self, reply: Reply, edit events: List<Event>) {
   claim if (old self).are_on_time() { @are_on_time() }
 
   // A new owner starts at the position that's saved now, however long the reply was on its way.
-  claim if (old @consumers)[reply.recipient] is some(was)
-      and @consumers[reply.recipient] is some(consumer) {
+  claim if (old @processes.slots)[reply.recipient] is some(was)
+      and @processes.slots[reply.recipient] is some(consumer) {
     every partition, holding in consumer.holdings {
       if not was.holds(partition, holding.epoch)
           and agreement.owns(@coordinator, consumer.id, partition, holding.epoch) {
@@ -319,29 +303,29 @@ fn Simulation.deliver_reply(edit self, reply: Reply, edit events: List<Event>) {
   }
 
   // A reply that's in time stops nothing that's being read, except what it withdraws.
-  claim if (old @consumers)[reply.recipient] is some(was) and @now < reply.sent_at + reply.timeout {
+  claim if (old @processes.slots)[reply.recipient] is some(was)
+      and @now < reply.sent_at + reply.timeout {
     every partition, holding in was.holdings {
       if holding.state is :reading and reply.grants.get(partition)?.is_withdrawn != true {
-        @consumers[reply.recipient] is some(consumer)
+        @processes.slots[reply.recipient] is some(consumer)
           and consumer.holdings.get(partition) == holding
       }
     }
   }
 
-  edit consumer = @consumers[reply.recipient] else return
-  prove reply.stamp.incarnation <= consumer.newest_sent.incarnation
-  proof if agreement.would_heed(consumer, reply) {
-    agreement.forgets_only_ended_grants(consumer, reply, @network.history)
-    agreement.keeps_standing_grants(consumer, @coordinator, reply, @network.history)
-  }
+  @processes.change(reply.recipient, (edit consumer) => {
+    prove reply.stamp.incarnation <= consumer.newest_sent.incarnation
+    proof if agreement.would_heed(consumer, reply) {
+      agreement.forgets_only_ended_grants(consumer, reply, @network.history)
+      agreement.keeps_standing_grants(consumer, @coordinator, reply, @network.history)
+    }
 
-  spec before = consumer
-  consumer.receive(reply, @now, edit events)
-  proof if agreement.would_heed(before, reply) {
-    agreement.backs_new_lease(before, consumer, @coordinator, reply, @network.history, @now)
-  }
+    spec before = consumer
+    consumer.receive(reply, @now, edit events)
+    proof if agreement.would_heed(before, reply) {
+      agreement.backs_new_lease(before, consumer, @coordinator, reply, @network.history, @now)
+    }
 
-  prove agreement.has_backed_lease(consumer, @coordinator)
-  if consumer.phase is :gone { @consumers[reply.recipient] = none }
-  @agenda.set(reply.recipient, @consumers[reply.recipient]?.next_tick())
+    prove agreement.has_backed_lease(consumer, @coordinator)
+  })
 }

@@ -314,7 +314,7 @@ fn last_heard_incarnation(coordinator: Coordinator, id: ConsumerId) -> Size {
 
 fn Graveyard.see_drop(edit self, simulation: Simulation, id: ConsumerId) {
   incarnation = last_heard_incarnation(simulation.coordinator, id)
-  is_running = simulation.consumers[id] is some(consumer)
+  is_running = simulation.processes.slots[id] is some(consumer)
     and consumer.phase is :running
     and consumer.newest_sent.incarnation == incarnation
   if not is_running { @processes.add((id, incarnation)) }
@@ -386,7 +386,7 @@ fn check_run(scenario: Scenario, edit reach: Reach) {
             if assignment.owners[partition] != watch.owner { watch.is_reassigned = true }
             if watch.owner is some(owner)
                 and assignment.owners[partition] == owner
-                and simulation.consumers[owner] is some(consumer)
+                and simulation.processes.slots[owner] is some(consumer)
                 and consumer.phase is :running
                 and consumer.holdings.get(partition)?.state == :released {
               reach.has_called_off_a_release = true
