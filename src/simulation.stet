@@ -25,6 +25,9 @@ pub type Simulation {
   // For proofs, what has happened in the consumers' ticks. It includes every read.
   ticked: ProofOnly<List<Event>> = proof_only([]),
 }
+  // THE PROMISES, which README.md gives in a user's words. `advance`, `deliver_heartbeat` and
+  // `deliver_reply` claim the ones that are about a single step.
+  //
   // A consumer only reads what it subscribes to, and what the coordinator has it down as owning.
   claim every id, slot in @processes.slots {
     if slot is some(consumer) {
@@ -59,10 +62,6 @@ pub type Simulation {
   claim every partition, record in @coordinator.partitions {
     every position in 0..record.saved { @feeds.is_written(partition, position, @now) }
   }
-  // Each consumer has its partitions in order, which its claims about a fair round depend on.
-  claim every slot in @processes.slots {
-    if slot is some(consumer) { protocol.is_in_order(consumer.holdings) }
-  }
   // Only a step changes the timeout.
   claim every method except [advance, perform] { @coordinator.timing == old @coordinator.timing }
   // With no `timeout` step, no lease is longer than the timeout, as it's offered or as it's held.
@@ -78,20 +77,10 @@ pub type Simulation {
   }
   // And a dropped member's partitions are free at once, since only a member ever owns one.
   claim if @scenario.has_fixed_timeout() { @coordinator.has_only_members_as_owners() }
-  // The rest are why. Each is a claim of its own, since that's much quicker to prove.
+  //
+  // WHY THEY HOLD: what stays true between the nodes and their packets. Each is a claim of its own,
+  // since that's much quicker to prove.
   claim coverage.covers_packets(@ticked, @network.history)
-  claim @processes.slots.size == @coordinator.peers.size
-    and @coordinator.timing == Timing { ..@scenario.timing, timeout: @coordinator.timing.timeout }
-    and @coordinator.roster == @scenario.roster
-  claim every id, slot in @processes.slots {
-    if slot is some(consumer) {
-      consumer.id == id
-        and consumer.timing == @scenario.timing
-        and consumer.newest_answered.incarnation == consumer.newest_sent.incarnation
-        and consumer.newest_sent.incarnation <= @start_count
-    }
-  }
-  claim every reply in @network.history.replies { protocol.is_in_order(reply.grants) }
   claim agreement.is_past(@network.history, @coordinator, @now, @start_count)
   claim @coordinator.withdraws_from_dropped()
   claim if @scenario.has_fixed_timeout() {
@@ -132,6 +121,24 @@ pub type Simulation {
     if slot is some(consumer) {
       agreement.follows_saved(consumer, @coordinator, @network.history.replies)
     }
+  }
+  //
+  // BOOKKEEPING. The nodes were made from this scenario, and each process is in its own slot.
+  claim @processes.slots.size == @coordinator.peers.size
+    and @coordinator.timing == Timing { ..@scenario.timing, timeout: @coordinator.timing.timeout }
+    and @coordinator.roster == @scenario.roster
+  claim every id, slot in @processes.slots {
+    if slot is some(consumer) {
+      consumer.id == id
+        and consumer.timing == @scenario.timing
+        and consumer.newest_answered.incarnation == consumer.newest_sent.incarnation
+        and consumer.newest_sent.incarnation <= @start_count
+    }
+  }
+  // Replies and consumers have their partitions in order, which the claims of a fair round need.
+  claim every reply in @network.history.replies { protocol.is_in_order(reply.grants) }
+  claim every slot in @processes.slots {
+    if slot is some(consumer) { protocol.is_in_order(consumer.holdings) }
   }
 
 pub fn Simulation.new(scenario: Scenario) -> Simulation {
@@ -174,7 +181,7 @@ pub fn Simulation.advance(edit self) -> List<Event>? {
     @tick_consumer(alarm.consumer, edit events)
   }
 
-  while @deliver_packet(edit events) {}
+  @exchange_packets(edit events)
   if @coordinator.next_tick <= @now { @tick_coordinator(edit events) }
   events
 }
@@ -242,32 +249,32 @@ fn Simulation.tick_consumer(edit self, id: ConsumerId, edit events: List<Event>)
   @ticked = proof_only(@ticked + events[earlier_count..])
 }
 
-// Each consumer has noticed the end of its lease.
-spec fn Simulation.are_on_time(self) -> Bool {
+// No consumer still holds a lease whose time is up.
+spec fn Simulation.has_no_lapsed_lease(self) -> Bool {
   every slot in @processes.slots {
     if slot is some(consumer) and consumer.lease_end is some(end) { @now < end }
   }
 }
 
 fn Simulation.tick_coordinator(edit self, edit events: List<Event>) {
-  proved require @are_on_time()
+  proved require @has_no_lapsed_lease()
 
   @coordinator.tick(@now, edit events)
 }
 
-// Sends what has been posted, which may arrive at once, and delivers the next packet. Returns false
-// if no more have arrived.
-fn Simulation.deliver_packet(edit self, edit events: List<Event>) -> Bool {
-  claim if (old self).are_on_time() { @are_on_time() }
+// Sends all that has been posted, and delivers all that has arrived. A packet can take no time, so
+// each reply is sent before the next packet is delivered.
+fn Simulation.exchange_packets(edit self, edit events: List<Event>) {
+  claim if (old self).has_no_lapsed_lease() { @has_no_lapsed_lease() }
 
-  @network.flush(@now)
-  packet = @network.receive(@now) else return false
-  match packet {
-    :heartbeat(heartbeat) => @deliver_heartbeat(heartbeat, edit events)
-    :reply(reply) => @deliver_reply(reply, edit events)
+  loop {
+    @network.flush(@now)
+    packet = @network.receive(@now) else return
+    match packet {
+      :heartbeat(heartbeat) => @deliver_heartbeat(heartbeat, edit events)
+      :reply(reply) => @deliver_reply(reply, edit events)
+    }
   }
-
-  true
 }
 
 fn Simulation.deliver_heartbeat(edit self, heartbeat: Heartbeat, edit events: List<Event>) {
@@ -284,12 +291,34 @@ fn Simulation.deliver_heartbeat(edit self, heartbeat: Heartbeat, edit events: Li
   }
 
   reply = @coordinator.receive(heartbeat, @now, edit events) else return
+
+  // These make the proof quicker. An earlier process is only heard before a later one is answered.
+  prove every slot in @processes.slots {
+    if slot is some(consumer)
+        and heartbeat.sender == consumer.id
+        and not agreement.is_from(heartbeat, consumer) {
+      consumer.holdings.is_empty() and every earlier in @network.history.replies {
+        not agreement.would_heed(consumer, earlier)
+      }
+    }
+  }
+
+  prove every slot in @processes.slots {
+    if slot is some(consumer) {
+      every partition, holding in consumer.holdings {
+        if holding.state is :reading {
+          agreement.owns(@coordinator, consumer.id, partition, holding.epoch)
+        }
+      }
+    }
+  }
+
   @network.post(:reply(reply))
 }
 
 fn Simulation.deliver_reply(edit self, reply: Reply, edit events: List<Event>) {
   proved require @network.history.has(:reply(reply))
-  claim if (old self).are_on_time() { @are_on_time() }
+  claim if (old self).has_no_lapsed_lease() { @has_no_lapsed_lease() }
 
   // A new owner starts at the position that's saved now, however long the reply was on its way.
   claim if (old @processes.slots)[reply.recipient] is some(was)
