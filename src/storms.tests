@@ -4,45 +4,44 @@ import ./events { Cause, Event, Kind, PartitionEvent }
 import ./load_model
 import ./runs { Recording }
 import ./scenario { Scenario }
-import ./storm_checks { Reach, check_run }
+import ./storm_checks { Sighting, check_run }
 import ./storm_scenarios {
   Scale, names_for, outage_scenario, random_scenario, with_load, with_rejoins, with_timeouts,
 }
 
 test "every rule holds through a storm, and the group settles after it" (seed: u32) {
-  var reach = Reach {}
-  check_run(random_scenario(seed, :small), edit reach)
+  check_run(random_scenario(seed, :small))
 }
 
-test "the same holds for a large group" (seed: u32) {
-  var reach = Reach {}
-  check_run(random_scenario(seed, :large), edit reach)
-}
+test "the same holds for a large group" (seed: u32) { check_run(random_scenario(seed, :large)) }
 
 test "the same holds through outages of the whole group" (seed: u32, scale: Scale) {
-  var reach = Reach {}
-  check_run(outage_scenario(seed, scale), edit reach)
+  check_run(outage_scenario(seed, scale))
+}
+
+// Checks the scenarios that 20 seeds make, and returns all that their runs reached.
+fn sightings_in(scenario_for: fn(Int) -> Scenario) -> Set<Sighting> {
+  var sightings = Set<Sighting>()
+  for seed in 0..20 { sightings.add_all(check_run(scenario_for(seed))) }
+  sightings
 }
 
 test "the outages give some partitions back, and can't give back others" {
-  var reach = Reach {}
   scale = each(Scale.all)
-  for seed in 0..20 { check_run(outage_scenario(seed, scale), edit reach) }
-  expect reach.has_given_one_back and reach.has_passed_over_a_last_owner
+  sightings = sightings_in(seed => outage_scenario(seed, scale))
+  expect sightings.has(:given_back) and sightings.has(:passed_over_last_owner)
 }
 
 test "the storms reach every kind of event" {
-  var reach = Reach {}
   scale = each(Scale.all)
-  for seed in 0..20 { check_run(random_scenario(seed, scale), edit reach) }
-  expect reach.kinds.has(:withdrawn) and reach.kinds.has(:refused)
-  expect Cause.all.all(cause => reach.kinds.has(:stopped(cause)))
-  expect reach.has_called_off_a_release
+  sightings = sightings_in(seed => random_scenario(seed, scale))
+  expect sightings.has(:event(:withdrawn)) and sightings.has(:event(:refused))
+  expect Cause.all.all(cause => sightings.has(:event(:stopped(cause))))
+  expect sightings.has(:called_off_release)
 }
 
 test "every rule holds through a storm with traffic and speeds" (seed: u32) {
-  var reach = Reach {}
-  check_run(with_load(random_scenario(seed, :small)), edit reach)
+  check_run(with_load(random_scenario(seed, :small)))
 }
 
 // Rules 9 and 10.
@@ -52,19 +51,13 @@ test "a storm's reads and backlogs are those of the plain model" (seed: u32) {
 }
 
 test "every rule holds while the timeout changes" (seed: u32, scale: Scale, has_outages: Bool) {
-  var reach = Reach {}
   scenario = if has_outages { outage_scenario(seed, scale) } else { random_scenario(seed, scale) }
-  check_run(with_timeouts(scenario), edit reach)
+  check_run(with_timeouts(scenario))
 }
 
 test "the changes of timeout drop some members that are still reading" {
-  var reach = Reach {}
   scale = each(Scale.all)
-  for seed in 0..20 {
-    check_run(with_timeouts(random_scenario(seed, scale)), edit reach)
-  }
-
-  expect reach.has_read_while_dropped
+  expect sightings_in(seed => with_timeouts(random_scenario(seed, scale))).has(:read_while_dropped)
 }
 
 test "reads and backlogs are those of the plain model while the timeout changes" (seed: u32) {
