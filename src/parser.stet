@@ -52,7 +52,7 @@ type Draft {
 table Directive | form: Str                | is_setting: Bool {
   topic         | "topic NAME PARTITIONS"  | false
   consumer      | "consumer NAME TOPIC..." | false
-  at            | "at TIME join|leave|crash|cut|heal CONSUMER..., at TIME traffic NAME... N/s, at TIME speed CONSUMER... N/s, at TIME timeout TIME, or at TIME network ..." | false
+  at            | step_forms               | false
   network       | "network [loss N%] [duplicates N%] [delay TIME..TIME]" | true
   heartbeat     | "heartbeat TIME"         | true
   timeout       | "timeout TIME"           | true
@@ -62,6 +62,24 @@ table Directive | form: Str                | is_setting: Bool {
 }
 
 fn Directive.misused(self) -> Problem { Problem { message: "expected {@form}" } }
+
+// What can follow the time on an `at` line.
+table StepKind | form: Str {
+  verb         | "at TIME join|leave|crash|cut|heal CONSUMER..."
+  traffic      | "at TIME traffic NAME... N/s"
+  speed        | "at TIME speed CONSUMER... N/s"
+  timeout      | "at TIME timeout TIME"
+  network      | "at TIME network ..."
+}
+
+const step_forms: Text = list_step_forms()
+
+fn list_step_forms() -> Text {
+  forms = StepKind.all.map(kind => kind.form)
+  "{forms[..forms.size - 1].join(", ")}, or {forms[forms.size - 1]}"
+}
+
+fn StepKind.misused(self) -> Problem { Problem { message: "expected {@form}" } }
 
 fn Draft.read_line(edit self, words: [Str], line: Int) {
   first = words.first() else return
@@ -143,29 +161,21 @@ fn Draft.add_steps(edit self, words: [Str], line: Int) {
     fail Problem { message: "{when} is earlier than the step above it" }
   }
 
-  if what == "network" {
-    @script.push(Step { time: moment, action: :network(read_conditions(words[2..])) })
-    return
+  rest = words[2..]
+  match StepKind.from_name(what) else :verb {
+    :verb => @add_verb(moment, what, rest)
+    :traffic => @add_traffic(moment, rest)
+    :speed => @add_speeds(moment, rest)
+    :timeout => @add_timeout(moment, rest, line)
+    :network => @script.push(Step { time: moment, action: :network(read_conditions(rest)) })
   }
+}
 
-  if what == "traffic" {
-    @add_traffic(moment, words[2..])
-    return
-  }
-
-  if what == "speed" {
-    @add_speeds(moment, words[2..])
-    return
-  }
-
-  if what == "timeout" {
-    @add_timeout(moment, words[2..], line)
-    return
-  }
-
-  verb = Verb.from_name(what) else fail Directive.at.misused()
-  if words.size == 2 { fail Directive.at.misused() }
-  for name in words[2..] {
+// A word that's no verb may have been meant for any kind of step, so the mistake lists them all.
+fn Draft.add_verb(edit self, moment: Time, word: Str, names: [Str]) {
+  verb = Verb.from_name(word) else fail Directive.at.misused()
+  if names.is_empty() { fail Directive.at.misused() }
+  for name in names {
     consumer = look_up(@consumer_ids, name, "consumer")
     match verb {
       :join => if not @running.add(consumer) {
@@ -182,7 +192,7 @@ fn Draft.add_steps(edit self, words: [Str], line: Int) {
 }
 
 fn Draft.add_timeout(edit self, moment: Time, words: [Str], line: Int) {
-  [word] = words else fail Problem { message: "expected at TIME timeout TIME" }
+  [word] = words else fail StepKind.timeout.misused()
   timeout = read_interval(word)
   @step_timeouts[line] = timeout
   @script.push(Step { time: moment, action: :timeout(timeout) })
@@ -198,7 +208,7 @@ fn Draft.check_timeout(self, timeout: Interval) {
 }
 
 fn Draft.add_traffic(edit self, moment: Time, words: [Str]) {
-  [_, .., last] = words else fail Problem { message: "expected at TIME traffic NAME... N/s" }
+  [_, .., last] = words else fail StepKind.traffic.misused()
   rate = read_write_rate(last)
   for name in words[..words.size - 1] {
     target = @find_target(name)
@@ -219,7 +229,7 @@ fn Draft.find_target(self, name: Str) -> Target? {
 }
 
 fn Draft.add_speeds(edit self, moment: Time, words: [Str]) {
-  [_, .., last] = words else fail Problem { message: "expected at TIME speed CONSUMER... N/s" }
+  [_, .., last] = words else fail StepKind.speed.misused()
   speed = read_speed(last)
   for name in words[..words.size - 1] {
     consumer = look_up(@consumer_ids, name, "consumer")

@@ -117,7 +117,8 @@ test "a range is accepted just if it's two times in order, with two dots between
 }
 
 test "a step needs a time, a known verb and a consumer" {
-  expect mistake_in(each("at 1s", "at 1s join", "at 1s dance a")).starts_with("3: expected at TIME")
+  expect mistake_in(each("at 1s", "at 1s join", "at 1s dance a", "at 1s verb a"))
+    == "3: expected at TIME join|leave|crash|cut|heal CONSUMER..., at TIME traffic NAME... N/s, at TIME speed CONSUMER... N/s, at TIME timeout TIME, or at TIME network ..."
 }
 
 test "traffic needs a name, and a whole rate from 0 to 100,000" {
