@@ -35,20 +35,20 @@ pub fn assign(
   }
 
   subscribers = subscribers_by_topic(roster, members)
-  holders = eligible(roster, subscribers, homes)
-  var settled = copy holders, stranded = eligible(roster, subscribers, present)
-  for partition, holder in holders {
-    if holder != present[partition] { settled[partition] = none }
-    if holder is not none { stranded[partition] = none }
+  eligible_homes = eligible(roster, subscribers, homes)
+  var settled = copy eligible_homes, stranded = eligible(roster, subscribers, present)
+  for partition, member in eligible_homes {
+    if member != present[partition] { settled[partition] = none }
+    if member is not none { stranded[partition] = none }
   }
 
-  by_topic = supplies(roster, subscribers, holders, settled, stranded)
+  by_topic = supplies(roster, subscribers, eligible_homes, settled, stranded)
   var room = quotas.balance(by_topic, roster.subscriptions.size)
 
   // Every partition that can stay has to be counted before any other is dealt.
   var keepers: List<ConsumerId?> = List.filled(roster.topic_of.size, none)
   keep_while_room(roster, settled, edit room, edit keepers)
-  keep_while_room(roster, holders, edit room, edit keepers)
+  keep_while_room(roster, eligible_homes, edit room, edit keepers)
   keep_while_room(roster, stranded, edit room, edit keepers)
 
   var owners = List<ConsumerId?>()
@@ -80,18 +80,18 @@ fn eligible(
 fn supplies(
   roster: Roster,
   subscribers: [List<ConsumerId>],
-  holders: [ConsumerId?],
+  homes: [ConsumerId?],
   settled: [ConsumerId?],
   stranded: [ConsumerId?],
 ) -> List<Supply> {
   zeros: List<Size> = List.filled(roster.subscriptions.size, 0)
   var by_topic = subscribers.map(each => {
-    Supply { size: 0, subscribers: each, held: zeros, settled: zeros, stranded: zeros }
+    Supply { size: 0, subscribers: each, at_home: zeros, settled: zeros, stranded: zeros }
   })
 
   for partition, topic in roster.topic_of {
     by_topic[topic].size += 1
-    if holders[partition] is some(owner) { by_topic[topic].held[owner] += 1 }
+    if homes[partition] is some(owner) { by_topic[topic].at_home[owner] += 1 }
     if settled[partition] is some(owner) { by_topic[topic].settled[owner] += 1 }
     if stranded[partition] is some(owner) { by_topic[topic].stranded[owner] += 1 }
   }

@@ -36,11 +36,11 @@ test "a partition on its way to a member who has gone stays, unless that would m
 }
 
 // The loads from largest to smallest, and then the number of moves. Less is better.
-fn cost(owners: [ConsumerId?], members: [ConsumerId], previous: [ConsumerId?]) -> (List<Int>, Int) {
+fn cost(owners: [ConsumerId?], members: [ConsumerId], homes: [ConsumerId?]) -> (List<Int>, Int) {
   loads = members.map(member => owners.count(owner => owner == member)).sorted().reversed()
   var moves = 0
   for partition, owner in owners {
-    if owner != previous[partition] { moves += 1 }
+    if owner != homes[partition] { moves += 1 }
   }
 
   (loads, moves)
@@ -50,13 +50,13 @@ fn cost(owners: [ConsumerId?], members: [ConsumerId], previous: [ConsumerId?]) -
 fn uprooted(
   roster: Roster,
   members: [ConsumerId],
-  previous: [ConsumerId?],
+  homes: [ConsumerId?],
   present: [ConsumerId?],
   owners: [ConsumerId?],
 ) -> Int {
   var count = 0
   for partition, topic in roster.topic_of {
-    is_on_its_way = previous[partition] is some(id)
+    is_on_its_way = homes[partition] is some(id)
       and members.has(id)
       and roster.subscriptions[id].has(topic)
       and present[partition] != id
@@ -93,25 +93,25 @@ test "no assignment is more even, or as even with fewer moves" (seed: u32) {
     }
 
     members = consumers.filter(_ => rng.chance(0.8))
-    previous = roster.topic_of.map(_ => consumers.get(rng.below(consumers.size + 1)))
+    homes = roster.topic_of.map(_ => consumers.get(rng.below(consumers.size + 1)))
     present = roster.topic_of.map(_ => consumers.get(rng.below(consumers.size + 1)))
 
-    owners = assign(roster, members, previous, present)
+    owners = assign(roster, members, homes, present)
     candidates = every_assignment(roster, members)
     expect candidates.has(owners)
-    least = candidates.map(candidate => cost(candidate, members, previous)).min()
-    expect cost(owners, members, previous) == least
-    ties = candidates.filter(candidate => cost(candidate, members, previous) == least)
-    fewest = ties.map(tie => uprooted(roster, members, previous, present, tie)).min()
-    expect uprooted(roster, members, previous, present, owners) == fewest
+    least = candidates.map(candidate => cost(candidate, members, homes)).min()
+    expect cost(owners, members, homes) == least
+    ties = candidates.filter(candidate => cost(candidate, members, homes) == least)
+    fewest = ties.map(tie => uprooted(roster, members, homes, present, tie)).min()
+    expect uprooted(roster, members, homes, present, owners) == fewest
     expect assign(roster, members, owners, present) == owners
 
     // The judge of larger plans has to agree, about bad plans too.
     others = List.filled_by(20, _ => candidates[rng.below(candidates.size)])
     for candidate in [owners] + others + ties.first_items(20) {
-      expect best_plan.is_best(roster, members, previous, present, candidate)
-        == (cost(candidate, members, previous) == least
-          and uprooted(roster, members, previous, present, candidate) == fewest)
+      expect best_plan.is_best(roster, members, homes, present, candidate)
+        == (cost(candidate, members, homes) == least
+          and uprooted(roster, members, homes, present, candidate) == fewest)
     }
   }
 }

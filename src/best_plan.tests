@@ -3,13 +3,13 @@
 import ./ids { ConsumerId }
 import ./roster { Roster }
 
-// Returns whether no plan is more even than `owners`, or as even with fewer moves from `previous`,
+// Returns whether no plan is more even than `owners`, or as even with fewer moves from the `homes`,
 // or failing that, uproots fewer partitions from their `present` owners. If one did better, some
 // chain or ring of members could improve this one by each passing a partition on.
 pub fn is_best(
   roster: Roster,
   members: [ConsumerId],
-  previous: [ConsumerId?],
+  homes: [ConsumerId?],
   present: [ConsumerId?],
   owners: [ConsumerId?],
 ) -> Bool {
@@ -20,11 +20,16 @@ pub fn is_best(
   for partition, owner in owners {
     giver = owner else continue
     takers = members.filter(id => roster.subscriptions[id].has(roster.topic_of[partition]))
-    (planned, holder) = (previous[partition], present[partition])
-    is_on_its_way = planned is some(id) and takers.has(id) and planned != holder
+    (home, present_owner) = (homes[partition], present[partition])
+    is_on_its_way = home is some(id) and takers.has(id) and home != present_owner
     for taker in takers {
-      extra_moves = moves(planned, taker) - moves(planned, giver)
-      extra_uprooted = if is_on_its_way { 0 } else { moves(holder, taker) - moves(holder, giver) }
+      extra_moves = moves(home, taker) - moves(home, giver)
+      extra_uprooted = if is_on_its_way {
+        0
+      } else {
+        moves(present_owner, taker) - moves(present_owner, giver)
+      }
+
       lower(edit costs[giver][taker], extra_moves * move_cost + extra_uprooted)
     }
   }
@@ -53,8 +58,8 @@ pub fn is_best(
   true
 }
 
-fn moves(previous: ConsumerId?, owner: ConsumerId) -> Int {
-  if previous == owner { 0 } else { 1 }
+fn moves(from: ConsumerId?, to: ConsumerId) -> Int {
+  if from == to { 0 } else { 1 }
 }
 
 fn lower(edit least: Int?, cost: Int) { least = min(least else cost, cost) }

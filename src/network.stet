@@ -22,7 +22,7 @@ fn Packet.link(self) -> ConsumerId {
   }
 }
 
-pub data Traffic { sent: Size = 0, lost: Size = 0, duplicated: Size = 0 }
+pub data PacketCounts { sent: Size = 0, lost: Size = 0, duplicated: Size = 0 }
 
 // All that was ever posted, for proofs. It doesn't exist when the program runs.
 pub spec data History { heartbeats: List<Heartbeat> = [], replies: List<Reply> = [] }
@@ -43,7 +43,7 @@ pub spec fn History.plus(self, packet: Packet) -> History {
 
 pub type Network {
   pub conditions: Conditions,
-  pub readonly traffic: Traffic = Traffic {},
+  pub readonly counts: PacketCounts = PacketCounts {},
   rng: random.Rng,
   cut_links: Set<ConsumerId> = Set(),
   outbox: Deque<Packet> = Deque(),
@@ -85,14 +85,14 @@ pub fn Network.flush(edit self, now: Time) {
 fn Network.send(edit self, take packet: Packet, now: Time) {
   proved require @history.has(packet)
 
-  @traffic.sent += 1
+  @counts.sent += 1
   if @cut_links.has(packet.link()) or @happens(@conditions.loss) {
-    @traffic.lost += 1
+    @counts.lost += 1
     return
   }
 
   if @happens(@conditions.duplicates) {
-    @traffic.duplicated += 1
+    @counts.duplicated += 1
     @launch(packet, now)
   }
 
@@ -119,7 +119,7 @@ pub fn Network.receive(edit self, now: Time) -> Packet? {
   while @next_arrival() is some(arrival) and arrival <= now {
     flight = try @in_flight.pop(lands_first)
     if not @cut_links.has(flight.packet.link()) { return flight.packet }
-    @traffic.lost += 1
+    @counts.lost += 1
   }
 
   none

@@ -28,10 +28,10 @@ test "a bad network loses, duplicates and reorders about as often as asked" {
   var network = Network(Conditions { loss: 20, duplicates: 10 }, 1)
   network.send_numbered(0, 1000)
   numbers = network.numbers_received(20ms)
-  traffic = network.traffic
-  expect 160 <= traffic.lost <= 240 and 55 <= traffic.duplicated <= 105
-  expect Set.of(numbers).size == 1000 - traffic.lost
-  expect numbers.size == 1000 - traffic.lost + traffic.duplicated
+  counts = network.counts
+  expect 160 <= counts.lost <= 240 and 55 <= counts.duplicated <= 105
+  expect Set.of(numbers).size == 1000 - counts.lost
+  expect numbers.size == 1000 - counts.lost + counts.duplicated
   expect not numbers.is_sorted()
 }
 
@@ -41,7 +41,7 @@ test "a cut loses one consumer's packets until it's healed" {
   network.cut(0)
   network.send_numbered(0, 2)
   network.send_numbered(1, 1)
-  expect network.numbers_received(1s) == [0] and network.traffic.lost == 4
+  expect network.numbers_received(1s) == [0] and network.counts.lost == 4
 
   network.heal(0)
   network.send_numbered(0, 1)

@@ -1,16 +1,17 @@
 // Decides how many partitions of each topic each consumer gets. The loads come out as even as the
 // subscriptions allow, and subject to that, as few partitions as possible change hands.
 //
-// This is a minimum-cost flow. Everyone starts with what they hold, and then one partition at a
-// time is passed along a chain of consumers. Chains matter because the busiest consumer may share
-// no topic with the idlest, while a third consumer shares one with each.
+// This is a minimum-cost flow. Each partition starts at its home, and then one at a time is passed
+// along a chain of consumers. Chains matter because the busiest consumer may share no topic with
+// the idlest, while a third consumer shares one with each.
 import ./ids { ConsumerId, TopicId }
 
 // One topic's partitions, and who could take them.
 pub data Supply {
   size: Size,
   subscribers: List<ConsumerId>,
-  held: List<Size>,  // How many each consumer can have without a move. Only subscribers have any.
+  // How many each consumer can have without a move. Only subscribers have any.
+  at_home: List<Size>,
   // How many of those each already owns. Moving one stops its reader, so a tie spares them.
   settled: List<Size>,
   // How many each still owns that were on their way to a member who has gone. Those count as moves
@@ -18,7 +19,7 @@ pub data Supply {
   stranded: List<Size>,
 }
 
-fn Supply.in_place(self, consumer: ConsumerId) -> Size { @held[consumer] + @stranded[consumer] }
+fn Supply.in_place(self, consumer: ConsumerId) -> Size { @at_home[consumer] + @stranded[consumer] }
 
 // Returns the quotas by topic, and then by consumer. A topic's quotas add up to its size, unless it
 // has no subscribers.
@@ -34,7 +35,7 @@ pub fn balance(supplies: [Supply], consumer_count: Size) -> List<List<Size>> {
     move_cost: 1 + supplies.sum(supply => supply.settled.sum() + supply.stranded.sum()),
   }
 
-  for topic, supply in supplies { draft.share_out_unheld(topic, supply) }
+  for topic, supply in supplies { draft.share_out_homeless(topic, supply) }
   loop {
     chains = draft.best_chains(supplies)
     receiver = draft.best_receiver(chains) else break
@@ -53,7 +54,7 @@ type Draft {
 // Returns what it costs to lower a consumer's quota from `quota`, or saves to raise it to that.
 fn Draft.cost_of_giving(self, supply: Supply, consumer: ConsumerId, quota: Int) -> Int {
   if quota <= supply.settled[consumer] { return @move_cost + 1 }
-  if quota <= supply.held[consumer] { return @move_cost }
+  if quota <= supply.at_home[consumer] { return @move_cost }
   if quota <= supply.in_place(consumer) { 1 } else { 0 }
 }
 
@@ -72,7 +73,7 @@ fn Chain.is_better_than(self, other: Chain) -> Bool {
 }
 
 // Any subscriber would do, since chains mend the result, but the idlest leaves them least to mend.
-fn Draft.share_out_unheld(edit self, topic: TopicId, supply: Supply) {
+fn Draft.share_out_homeless(edit self, topic: TopicId, supply: Supply) {
   for _ in @quotas[topic].sum()..supply.size {
     idlest = supply.subscribers.min_by(consumer => @loads[consumer]) else return
     @quotas[topic][idlest] += 1

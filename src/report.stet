@@ -153,12 +153,12 @@ fn totals(simulation: Simulation, tally: Tally, story: Timeline, backlogs: Backl
   messages = tally.logs.sum(log => log.read_up_to).with_noun("message", "messages")
   reread_count =
     tally.rereads.sum(reread => reread.last - reread.first + 1).with_noun("reread", "rereads")
-  traffic = simulation.network.traffic
+  packets = simulation.network.counts
   """
     Totals
       {assignments}, {moves}, {tally.pauses.size.with_noun("pause", "pauses")}
       {messages} read, {reread_count}{backlog_total(backlogs)}
-      {traffic.sent.with_noun("packet", "packets")} sent, {traffic.lost.with_commas()} lost, {traffic.duplicated.with_commas()} duplicated
+      {packets.sent.with_noun("packet", "packets")} sent, {packets.lost.with_commas()} lost, {packets.duplicated.with_commas()} duplicated
 
     """
 }

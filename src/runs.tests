@@ -1,6 +1,6 @@
 // The ways that tests run a whole scenario.
 import ./events { Event }
-import ./network { Traffic }
+import ./network { PacketCounts }
 import ./parser
 import ./protocol { Time }
 import ./report
@@ -13,7 +13,7 @@ pub fn report_of(input: Str) -> Text {
 }
 
 // All that happened in a run and when, and its packet counts.
-pub data Recording { events: List<(Time, Event)>, packets: Traffic }
+pub data Recording { events: List<(Time, Event)>, packets: PacketCounts }
 
 pub fn record(scenario: Scenario) -> Recording {
   var simulation = Simulation(scenario), seen = List<(Time, Event)>()
@@ -21,5 +21,5 @@ pub fn record(scenario: Scenario) -> Recording {
     for event in events { seen.push((simulation.now, event)) }
   }
 
-  Recording { events: seen, packets: simulation.network.traffic }
+  Recording { events: seen, packets: simulation.network.counts }
 }

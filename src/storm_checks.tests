@@ -126,24 +126,24 @@ fn Plans.see(edit self, coordinator: Coordinator, events: [Event], edit sighting
 // Returns how many moves the coordinator's new plan makes.
 fn Plans.expect_fewest_moves(self, coordinator: Coordinator, edit sightings: Set<Sighting>) -> Int {
   (roster, plan) = (coordinator.roster, coordinator.plan)
-  sources = List.filled_by(@planned.size, at => @planned[at] else @last_granted_to[at])
+  homes = List.filled_by(@planned.size, at => @planned[at] else @last_granted_to[at])
   present = coordinator.partitions.map(record => record.owner)
-  expect best_plan.is_best(roster, plan.members, sources, present, plan.owners)
+  expect best_plan.is_best(roster, plan.members, homes, present, plan.owners)
 
   var moves = 0, passed_over = Set<(ConsumerId, Size)>()
   for partition, topic in roster.topic_of {
-    source = sources[partition] else continue
+    home = homes[partition] else continue
     owner = plan.owners[partition] else continue
-    if owner != source { moves += 1 }
+    if owner != home { moves += 1 }
     if @planned[partition] is not none { continue }
 
     // Whoever gets only some of its partitions of a topic back gets the lowest-numbered.
-    if owner == source {
-      expect not passed_over.has((source, topic))
+    if owner == home {
+      expect not passed_over.has((home, topic))
       sightings.add(:given_back)
     } else {
-      passed_over.add((source, topic))
-      if plan.members.has(source) { sightings.add(:passed_over_last_owner) }
+      passed_over.add((home, topic))
+      if plan.members.has(home) { sightings.add(:passed_over_last_owner) }
     }
   }
 

@@ -110,7 +110,7 @@ pub fn outage_scenario(seed: Int, scale: Scale) -> Scenario {
 }
 
 // Mixes traffic and speeds into the script, often at the same time as its other steps.
-pub fn with_load(scenario: Scenario) -> Scenario {
+pub fn with_traffic_and_speeds(scenario: Scenario) -> Scenario {
   var rng = random.new(scenario.seed + 2), script = List<Step>()
   roster = scenario.roster
   for _ in 0..rng.between(1, 20) {

@@ -1,13 +1,14 @@
 // Random runs on bad networks. storm_scenarios.tests makes them, and storm_checks.tests checks
 // them.
 import ./events { Cause, Event, Kind, PartitionEvent }
-import ./load_model
 import ./runs { Recording }
 import ./scenario { Scenario }
 import ./storm_checks { Sighting, check_run }
 import ./storm_scenarios {
-  Scale, names_for, outage_scenario, random_scenario, with_load, with_rejoins, with_timeouts,
+  Scale, names_for, outage_scenario, random_scenario, with_traffic_and_speeds, with_rejoins,
+  with_timeouts,
 }
+import ./traffic_model
 
 test "every rule holds through a storm, and the group settles after it" (seed: u32) {
   check_run(random_scenario(seed, :small))
@@ -41,13 +42,13 @@ test "the storms reach every kind of event" {
 }
 
 test "every rule holds through a storm with traffic and speeds" (seed: u32) {
-  check_run(with_load(random_scenario(seed, :small)))
+  check_run(with_traffic_and_speeds(random_scenario(seed, :small)))
 }
 
 // Rules 9 and 10.
 test "a storm's reads and backlogs are those of the plain model" (seed: u32) {
-  scenario = with_load(random_scenario(seed, :small))
-  load_model.expect_same_as_model(scenario, names_for(scenario.roster))
+  scenario = with_traffic_and_speeds(random_scenario(seed, :small))
+  traffic_model.expect_same_as_model(scenario, names_for(scenario.roster))
 }
 
 test "every rule holds while the timeout changes" (seed: u32, scale: Scale, has_outages: Bool) {
@@ -61,12 +62,12 @@ test "the changes of timeout drop some members that are still reading" {
 }
 
 test "reads and backlogs are those of the plain model while the timeout changes" (seed: u32) {
-  scenario = with_timeouts(with_load(random_scenario(seed, :small)))
-  load_model.expect_same_as_model(scenario, names_for(scenario.roster))
+  scenario = with_timeouts(with_traffic_and_speeds(random_scenario(seed, :small)))
+  traffic_model.expect_same_as_model(scenario, names_for(scenario.roster))
 }
 
 test "a reply that cuts a lease short comes after that millisecond's reads" {
-  scenario = with_timeouts(with_load(random_scenario(375_000, :small)))
+  scenario = with_timeouts(with_traffic_and_speeds(random_scenario(375_000, :small)))
   var kinds = List<Kind>()
   for (time, event) in runs.record(scenario).events {
     if time == 19_114ms and event is :partition(change) and change.consumer == 2 {
@@ -75,7 +76,7 @@ test "a reply that cuts a lease short comes after that millisecond's reads" {
   }
 
   expect kinds == [:consumed, :stopped(:lease_ended)]
-  load_model.expect_same_as_model(scenario, names_for(scenario.roster))
+  traffic_model.expect_same_as_model(scenario, names_for(scenario.roster))
 }
 
 // Returns all that happens in a run and when, apart from reads and positions, and its packet
@@ -99,7 +100,7 @@ fn rebalancing_of(scenario: Scenario) -> Recording {
 // Rule 11.
 test "traffic and speeds change no assignment, pause or packet count" (seed: u32) {
   scenario = random_scenario(seed, :small)
-  expect rebalancing_of(with_load(scenario)) == rebalancing_of(scenario)
+  expect rebalancing_of(with_traffic_and_speeds(scenario)) == rebalancing_of(scenario)
 }
 
 // Rule 16.
