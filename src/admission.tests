@@ -103,7 +103,7 @@ fn verdicts_in_trial(seed: Int) -> Set<Verdict> {
   roster = Roster { topic_count: 1, topic_of: [0], subscriptions: [[0]] }
   var rng = random.new(seed)
   var trial = Trial {
-    coordinator: Coordinator(roster, Timing {}),
+    coordinator: Coordinator(roster, tick_interval: 500ms, timeout: 3s),
     consumer: Consumer(0, 1, Timing {}, 0s),
     feeds: Feeds(Scenario { roster, script: [], end: 1h }),
   }

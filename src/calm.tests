@@ -28,7 +28,8 @@ fn random_scenario(edit rng: random.Rng, delay: Delay, stops: [Verb]) -> Scenari
       topic_of: List.filled(5, 0),
       subscriptions: List.filled(consumer_count, [0]),
     },
-    timing: Timing { heartbeat, timeout: heartbeat + delay.most * 2 + 1ms, pace: 70ms },
+    timing: Timing { heartbeat, pace: 70ms },
+    starting_timeout: heartbeat + delay.most * 2 + 1ms,
     conditions: Conditions { duplicates: 30, delay },
     seed: rng.below(1000),
     script,

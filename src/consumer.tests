@@ -43,9 +43,7 @@ const first = Grant { epoch: 1, saved: 10 }
 
 // Partitions 0 and 1 were granted at 0s, and have been read from position 10 up to 15.
 fn reading_two() -> Bench {
-  var bench = Bench {
-    consumer: Consumer(0, 2, Timing { heartbeat: 500ms, timeout: 3s, pace: 100ms }, 0s),
-  }
+  var bench = Bench { consumer: Consumer(0, 2, Timing { heartbeat: 500ms, pace: 100ms }, 0s) }
 
   bench.run_until(0s)
   bench.answer([(0, first), (1, first)])
@@ -55,7 +53,7 @@ fn reading_two() -> Bench {
 }
 
 test "it reads and checks in as often as its timing says" {
-  timing = Timing { heartbeat: 70ms, timeout: 1s, pace: 30ms }
+  timing = Timing { heartbeat: 70ms, pace: 30ms }
   var bench = Bench { consumer: Consumer(0, 1, timing, 0s) }
   bench.run_until(0s)
   bench.answer([(0, first)])

@@ -5,14 +5,15 @@ import ./events { Assignment, Event, PartitionEvent }
 import ./ids { ConsumerId, PartitionId }
 import ./ownership { Ownership }
 import ./peer { Peer }
-import ./protocol { Epoch, Heartbeat, Interval, Reply, Time, Timing }
+import ./protocol { Epoch, Heartbeat, Interval, Reply, Time }
 import ./roster { Roster }
 import ./saves
 import ./stakes
 
 pub type Coordinator {
   pub readonly roster: Roster,
-  pub readonly timing: Timing,
+  pub readonly tick_interval: Interval,
+  pub readonly timeout: Interval,  // How long a silent member stays, as of now.
   pub readonly partitions: List<Ownership>,
   pub readonly plan: Assignment,
   pub readonly next_tick: Time,
@@ -23,8 +24,10 @@ pub type Coordinator {
   claim every consumer, peer in @peers {
     stakes.is_stake(peer.stake, @partitions, @plan.owners, consumer)
   }
-  claim every method { @roster == old @roster }
-  claim every method except [set_timeout] { @timing == old @timing }
+  claim every method {
+    @roster == old @roster and @tick_interval == old @tick_interval
+  }
+  claim every method except [set_timeout] { @timeout == old @timeout }
   // Only a heartbeat can change a saved position, and only a tick can change the plan.
   claim every method except [receive] {
     every partition, was in old @partitions { @partitions[partition].saved == was.saved }
@@ -58,13 +61,14 @@ pub type Coordinator {
     }
   }
 
-pub fn Coordinator.new(roster: Roster, timing: Timing) -> Coordinator {
+pub fn Coordinator.new(roster: Roster, tick_interval: Interval, timeout: Interval) -> Coordinator {
   Coordinator {
     roster,
-    timing,
+    tick_interval,
+    timeout,
     partitions: List.filled(roster.topic_of.size, Ownership()),
     plan: Assignment { members: [], owners: List.filled(roster.topic_of.size, none) },
-    next_tick: timing.heartbeat,
+    next_tick: tick_interval,
     peers: List.filled(roster.subscriptions.size, Peer()),
   }
 }
@@ -85,13 +89,13 @@ pub spec fn Coordinator.has_only_members_as_owners(self) -> Bool {
 }
 
 pub spec fn Coordinator.has_no_long_lease(self, now: Time) -> Bool {
-  every peer in @peers { peer.has_no_long_lease(now, @timing.timeout) }
+  every peer in @peers { peer.has_no_long_lease(now, @timeout) }
 }
 
 pub fn Coordinator.set_timeout(edit self, timeout: Interval) {
-  claim identical(self, Coordinator { ..old self, timing: Timing { ..old @timing, timeout } })
+  claim identical(self, Coordinator { ..old self, timeout })
 
-  @timing.timeout = timeout
+  @timeout = timeout
 }
 
 pub fn Coordinator.members(self) -> List<ConsumerId> {
@@ -137,7 +141,7 @@ pub fn Coordinator.tick(edit self, now: Time, edit events: List<Event>) {
   claim every consumer, was in old @peers {
     peer = @peers[consumer]
     peer.newest_stamp == was.newest_stamp
-      and if was.is_overdue(now, @timing.timeout) {
+      and if was.is_overdue(now, @timeout) {
         peer.standing is :outsider and peer.dropped_after == was.newest_stamp
       } else {
         peer.standing == was.standing and peer.dropped_after == was.dropped_after
@@ -179,7 +183,7 @@ pub fn Coordinator.tick(edit self, now: Time, edit events: List<Event>) {
   // A group in which nobody has come, gone or fallen silent isn't disturbed at all. A partition
   // can only change if it was waiting for a member that had already been dropped.
   claim if (old self).members() == old @plan.members
-      and (every was in old @peers { not was.is_overdue(now, @timing.timeout) }) {
+      and (every was in old @peers { not was.is_overdue(now, @timeout) }) {
     @plan == old @plan
       and events.size == (old events).size
       and every partition, was in old @partitions {
@@ -188,15 +192,15 @@ pub fn Coordinator.tick(edit self, now: Time, edit events: List<Event>) {
       }
   }
 
-  claim @next_tick == now + @timing.heartbeat
+  claim @next_tick == now + @tick_interval
 
-  @next_tick = now + @timing.heartbeat
+  @next_tick = now + @tick_interval
   for consumer, edit peer in @peers {
-    invariant if every was in old @peers { not was.is_overdue(now, @timing.timeout) } {
+    invariant if every was in old @peers { not was.is_overdue(now, @timeout) } {
       events.size == (old events).size
     }
 
-    if peer.drop_if_silent(now, @timing.timeout) { events.push(:membership(consumer, :expired)) }
+    if peer.drop_if_silent(now, @timeout) { events.push(:membership(consumer, :expired)) }
     if peer.forget_ended_leases(now) { stakes.revoke_all(edit @partitions, consumer, peer.stake) }
   }
 
@@ -256,9 +260,7 @@ pub fn Coordinator.receive(
   }
 
   claim if result is not none { @peers[sender].has_heard(before, heartbeat, now) }
-  claim if result is not none {
-    @peers[sender].has_renewed(before, heartbeat, @timing.timeout)
-  }
+  claim if result is not none { @peers[sender].has_renewed(before, heartbeat, @timeout) }
 
   // Each partition's position and owner follow from the heartbeat and the plan.
   claim if result is not none {
@@ -282,7 +284,7 @@ pub fn Coordinator.receive(
   // The reply lists just what the sender owns, in order, each with its saved position. It withdraws
   // just what the plan gives to someone else.
   claim if result is some(reply) {
-    answers(reply, heartbeat, @timing.timeout)
+    answers(reply, heartbeat, @timeout)
       and stakes.lists_owned(reply.grants, @partitions, @plan.owners, sender)
       and protocol.is_in_order(reply.grants)
   }
@@ -298,7 +300,7 @@ pub fn Coordinator.receive(
   edit peer = @peers[consumer]
   if peer.is_stale(heartbeat) { return none }
   has_restarted = peer.has_restarted(heartbeat)
-  if peer.hear(heartbeat, now, @timing.timeout) is some(change) {
+  if peer.hear(heartbeat, now, @timeout) is some(change) {
     events.push(:membership(consumer, change))
   }
 
@@ -318,7 +320,7 @@ pub fn Coordinator.receive(
     recipient: consumer,
     stamp: heartbeat.stamp,
     sent_at: heartbeat.sent_at,
-    timeout: @timing.timeout,
+    timeout: @timeout,
     is_farewell: heartbeat.is_leaving,
     grants: stakes.grants_of(@partitions, @plan.owners, consumer, peer.stake),
   }

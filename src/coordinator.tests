@@ -12,6 +12,10 @@ type Bench {
   events: List<Event> = [],
 }
 
+fn Bench.new(roster: Roster) -> Bench {
+  Bench { coordinator: Coordinator(roster, tick_interval: 500ms, timeout: 3s) }
+}
+
 fn Bench.heartbeat(
   edit self,
   sender: ConsumerId,
@@ -48,7 +52,7 @@ fn Bench.tick_after(edit self, wait: Duration) {
 
 fn ann_owns_both() -> Bench {
   roster = Roster { topic_count: 1, topic_of: [0, 0], subscriptions: [[0], [0]] }
-  var bench = Bench { coordinator: Coordinator(roster, Timing { timeout: 3s }) }
+  var bench = Bench(roster)
   expect bench.beat(ann) == []
   bench.tick_after(500ms)
   expect bench.beat(ann) == [(0, Grant { epoch: 1, saved: 0 }), (1, Grant { epoch: 1, saved: 0 })]
@@ -164,7 +168,7 @@ test "a delayed heartbeat doesn't bring back a member that left" {
 
 test "when a newcomer is replaced, only the partition that was on its way to it moves" {
   roster = Roster { topic_count: 2, topic_of: [0, 1], subscriptions: [[0, 1], [1], [0, 1]] }
-  var bench = Bench { coordinator: Coordinator(roster, Timing {}) }
+  var bench = Bench(roster)
   bench.beat(ann)
   bench.tick_after(500ms)
   bench.beat(ann)
@@ -180,7 +184,7 @@ test "when a newcomer is replaced, only the partition that was on its way to it 
 
 test "if either member could take a departed newcomer's partition, its owner keeps it" {
   roster = Roster { topic_count: 2, topic_of: [0, 0, 1], subscriptions: [[0, 1], [0, 1], [1]] }
-  var bench = Bench { coordinator: Coordinator(roster, Timing {}) }
+  var bench = Bench(roster)
   owner = each(ann, bob)
   bench.beat(owner)
   bench.tick_after(500ms)
@@ -196,7 +200,7 @@ test "if either member could take a departed newcomer's partition, its owner kee
 
 test "a member gives up a partition that it's still waiting for, and not one that it's reading" {
   roster = Roster { topic_count: 1, topic_of: [0, 0], subscriptions: [[0], [0], [0]] }
-  var bench = Bench { coordinator: Coordinator(roster, Timing {}) }
+  var bench = Bench(roster)
   for _ in 0..2 {
     for member in [ann, bob] { bench.beat(member) }
     bench.tick_after(500ms)
@@ -257,7 +261,7 @@ test "a withdrawal is called off if the newcomer leaves first" {
 
 test "in a large group, only the one silent member is dropped, and there's one new plan" {
   roster = Roster { topic_count: 1, topic_of: [0, 0], subscriptions: List.filled(12, [0]) }
-  var bench = Bench { coordinator: Coordinator(roster, Timing { timeout: 3s }) }
+  var bench = Bench(roster)
   silent = each(0..12)
   bench.beat(silent)
   for _ in 0..10 {

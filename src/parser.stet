@@ -5,7 +5,7 @@ import ./network { Conditions, Delay, Percent }
 import ./protocol { Interval, Time, Timing }
 import ./rate { Speed, WriteRate }
 import ./roster { Roster }
-import ./scenario { Names, Scenario, Step, Target, Verb }
+import ./scenario { Names, Scenario, Step, Target, Verb, default_timeout }
 
 const max_partitions = 100_000  // of all topics together
 
@@ -37,6 +37,7 @@ type Draft {
   consumer_ids: Map<Text, ConsumerId> = Map(),
   roster: Roster = Roster { topic_count: 0, topic_of: [], subscriptions: [] },
   timing: Timing = Timing {},
+  starting_timeout: Interval = default_timeout,
   conditions: Conditions = Conditions {},
   seed: Int = 1,
   script: List<Step> = [],
@@ -99,7 +100,7 @@ fn Draft.read_line(edit self, words: [Str], line: Int) {
     :at => @add_steps(rest, line)
     :network => @conditions = read_conditions(rest)
     :heartbeat => @timing.heartbeat = read_interval(only_word(rest, directive))
-    :timeout => @timing.timeout = read_interval(only_word(rest, directive))
+    :timeout => @starting_timeout = read_interval(only_word(rest, directive))
     :pace => @timing.pace = read_interval(only_word(rest, directive))
     :seed => @seed = only_word(rest, directive).to_int() else fail directive.misused()
     :end => @end = read_interval(only_word(rest, directive))
@@ -311,12 +312,13 @@ fn Draft.finish(self) -> (Scenario, Names) {
     fail Problem { message: "the step at {last.time} isn't before the end, at {end}" }
   }
 
-  @check_timeout(@timing.timeout)
+  @check_timeout(@starting_timeout)
 
   (
     Scenario {
       roster: @roster,
       timing: @timing,
+      starting_timeout: @starting_timeout,
       conditions: @conditions,
       seed: @seed,
       script: @script,

@@ -27,7 +27,8 @@ test "every kind of line is read" {
   expect names == Names { topics: ["orders", "refunds"], consumers: ["ann", "bob"] }
   expect scenario == Scenario {
     roster: Roster { topic_count: 2, topic_of: [0, 0, 1], subscriptions: [[1, 0], [0]] },
-    timing: Timing { heartbeat: 1s, timeout: 1m, pace: 250ms },
+    timing: Timing { heartbeat: 1s, pace: 250ms },
+    starting_timeout: 1m,
     conditions: Conditions { loss: 100, duplicates: 3, delay: Delay { least: 1ms, most: 1s } },
     seed: -7,
     script: [

@@ -13,10 +13,11 @@ pub type Time = Duration
 
 pub type Interval = Duration where it > 0s
 
+// These never change in a run. The timeout can, so a consumer only knows it from each reply.
 pub data Timing {
   heartbeat: Interval = 500ms,
-  timeout: Interval = 3s,  // How long a silent member stays. The coordinator's can change.
-  pace: Interval = 100ms,  // How long a message takes to read.
+  // How often a consumer with no speed reads a message from each of its partitions.
+  pace: Interval = 100ms,
 }
 
 // Orders one consumer's heartbeats. Each time that its process starts, it's a new incarnation.

@@ -5,9 +5,12 @@ import ./protocol { Interval, Time, Timing }
 import ./rate { Speed, WriteRate }
 import ./roster { Roster }
 
+pub const default_timeout: Interval = 3s
+
 pub data Scenario {
   roster: Roster,
   timing: Timing = Timing {},
+  starting_timeout: Interval = default_timeout,  // A step can replace it.
   conditions: Conditions = Conditions {},
   seed: Int = 1,
   script: List<Step>,  // in order of time

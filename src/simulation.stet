@@ -8,7 +8,7 @@ import ./feed { Feeds }
 import ./ids { ConsumerId, PartitionId }
 import ./network { Network }
 import ./processes { Processes }
-import ./protocol { Heartbeat, Reply, Time, Timing }
+import ./protocol { Heartbeat, Reply, Time }
 import ./rate { Speed }
 import ./scenario { Action, Scenario }
 
@@ -63,15 +63,15 @@ pub type Simulation {
     every position in 0..record.saved { @feeds.is_written(partition, position, @now) }
   }
   // Only a step changes the timeout.
-  claim every method except [advance, perform] { @coordinator.timing == old @coordinator.timing }
+  claim every method except [advance, perform] { @coordinator.timeout == old @coordinator.timeout }
   // With no `timeout` step, no lease is longer than the timeout, as it's offered or as it's held.
   claim if @scenario.has_fixed_timeout() {
-    every reply in @network.history.replies { reply.timeout == @scenario.timing.timeout }
+    every reply in @network.history.replies { reply.timeout == @scenario.starting_timeout }
   }
   claim if @scenario.has_fixed_timeout() {
     every slot in @processes.slots {
       if slot is some(consumer) and consumer.lease_end is some(end) {
-        end <= @now + @scenario.timing.timeout
+        end <= @now + @scenario.starting_timeout
       }
     }
   }
@@ -84,7 +84,7 @@ pub type Simulation {
   claim agreement.is_past(@network.history, @coordinator, @now, @start_count)
   claim @coordinator.withdraws_from_dropped()
   claim if @scenario.has_fixed_timeout() {
-    @coordinator.timing == @scenario.timing and @coordinator.has_no_long_lease(@now)
+    @coordinator.timeout == @scenario.starting_timeout and @coordinator.has_no_long_lease(@now)
   }
   claim agreement.remembers(@coordinator, @network.history.replies)
   claim agreement.repeats_standing_grants(@coordinator, @network.history.replies)
@@ -125,7 +125,7 @@ pub type Simulation {
   //
   // BOOKKEEPING. The nodes were made from this scenario, and each process is in its own slot.
   claim @processes.slots.size == @coordinator.peers.size
-    and @coordinator.timing == Timing { ..@scenario.timing, timeout: @coordinator.timing.timeout }
+    and @coordinator.tick_interval == @scenario.timing.heartbeat
     and @coordinator.roster == @scenario.roster
   claim every id, slot in @processes.slots {
     if slot is some(consumer) {
@@ -142,11 +142,11 @@ pub type Simulation {
   }
 
 pub fn Simulation.new(scenario: Scenario) -> Simulation {
-  claim result.coordinator.timing == scenario.timing
+  claim result.coordinator.timeout == scenario.starting_timeout
 
   Simulation {
     scenario,
-    coordinator: Coordinator(scenario.roster, scenario.timing),
+    coordinator: Coordinator(scenario.roster, scenario.timing.heartbeat, scenario.starting_timeout),
     network: Network(scenario.conditions, scenario.seed),
     feeds: Feeds(scenario),
     processes: Processes(scenario.roster.subscriptions.size),
@@ -196,8 +196,8 @@ fn Simulation.next_due(self) -> Time {
 
 fn Simulation.perform(edit self, action: Action, edit events: List<Event>) {
   proved require if @scenario.has_fixed_timeout() { action is not :timeout(_) }
-  claim @coordinator.timing.timeout
-    == if action is :timeout(timeout) { timeout } else { old @coordinator.timing.timeout }
+  claim @coordinator.timeout
+    == if action is :timeout(timeout) { timeout } else { old @coordinator.timeout }
   claim never uses Network.send
 
   events.push(:scripted(action))

@@ -55,7 +55,7 @@ type Silences { heard: Map<ConsumerId, (Stamp, Duration)> = Map() }
 
 fn Silences.see(edit self, simulation: Simulation, scenario: Scenario, events: [Event]) {
   (now, coordinator) = (simulation.now, simulation.coordinator)
-  var timeout = scenario.timing.timeout
+  var timeout = scenario.starting_timeout
   for step in scenario.script {
     if step.time <= now and step.action is :timeout(later) { timeout = later }
   }

@@ -89,11 +89,8 @@ pub fn random_scenario(seed: Int, scale: Scale) -> Scenario {
       topic_of: List.filled_by(rng.between(1, scale.most_partitions), _ => rng.below(topics.size)),
       subscriptions: consumers.map(_ => topics.filter(_ => rng.chance(scale.interest))),
     },
-    timing: Timing {
-      heartbeat: [200ms, 500ms][rng.below(2)],
-      timeout: [1s, 3s][rng.below(2)],
-      pace: 200ms,
-    },
+    timing: Timing { heartbeat: [200ms, 500ms][rng.below(2)], pace: 200ms },
+    starting_timeout: [1s, 3s][rng.below(2)],
     conditions: random_conditions(edit rng),
     seed,
     script: random_script(edit rng, consumers),
@@ -141,7 +138,7 @@ pub fn with_timeouts(scenario: Scenario) -> Scenario {
     script.push(Step { time: times[rng.below(2)], action: :timeout(timeout) })
   }
 
-  script.push(Step { time: calm_from, action: :timeout(scenario.timing.timeout) })
+  script.push(Step { time: calm_from, action: :timeout(scenario.starting_timeout) })
   Scenario { ..scenario, script: script.sorted_by(step => step.time) }
 }
 
