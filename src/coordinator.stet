@@ -236,7 +236,7 @@ fn Coordinator.replan(edit self, members: [ConsumerId], edit events: List<Event>
   }
 
   found = stakes.find_all(@partitions, plan.owners, @peers.size)
-  for consumer, edit peer in @peers { peer.stake = found[consumer] }
+  for consumer, stake in take found { @peers[consumer].stake = stake }
   @plan = plan
 }
 
