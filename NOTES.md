@@ -12,7 +12,7 @@ Tests cite these by number.
 4. A former owner can never change the saved position. If it gets the partition back, nothing that it says of its earlier time as owner can.
 5. No two consumers read a partition at once: it's withdrawn before it's granted.
 6. A rebalance never stops a member reading a partition that stays with it.
-7. Once the group and the network are calm, every partition that a member subscribes to is being read, and the load is as even as the subscriptions allow. A member's load is its number of partitions, of all topics together.
+7. Once the group and the network are calm, every partition that a member subscribes to is being read, and the load is as even as the subscriptions allow.
 8. Of the assignments with the most even load, one with the fewest moves is chosen, and the report counts every one of those moves.
 9. No message is read before it's written, and no saved position is past the end of its log.
 10. A consumer with a speed reads at most one message a turn, and a busy partition never keeps a quiet one waiting for more than one round.
