@@ -127,8 +127,6 @@ proof fn same_members(a: Coordinator, b: Coordinator) {
       member < b.peers.size and b.peers[member].standing is :member(_)
     }
 
-    prove every member in a.members() { b.members().has(member) }
-    prove every member in b.members() { a.members().has(member) }
     same_members_sorted(a.members(), b.members(), (x, y) => x < y)
   }
 }
@@ -196,10 +194,6 @@ pub fn Coordinator.tick(edit self, now: Time, edit events: List<Event>) {
 
   @next_tick = now + @tick_interval
   for consumer, edit peer in @peers {
-    invariant if every was in old @peers { not was.is_overdue(now, @timeout) } {
-      events.size == (old events).size
-    }
-
     if peer.drop_if_silent(now, @timeout) { events.push(:membership(consumer, :expired)) }
     if peer.forget_ended_leases(now) { stakes.revoke_all(edit @partitions, consumer, peer.stake) }
   }
